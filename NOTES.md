@@ -1,0 +1,13 @@
+# Notes
+
+## Open questions
+- **How large is an angle that's "too large to reduce accurately"?** SPEC.md gives no number. The limit is 10^15 radians. Past it, the rounding of the angle alone leaves its sine with no more correct digits than an ordinary float has.
+- **What should an overflow, a division by zero or the root of a negative number do?** SPEC.md asks for a report only for angles. The others give an infinity or NaN, as F64 does, so that a formula needs no error handling at each step.
+
+## Rules that must always hold
+1. Every 64-bit integer, signed or unsigned, converts in and back out unchanged.
+2. The correction never exceeds half a unit in the leading float's last place.
+3. An angle that's too large to reduce accurately is reported, and no other angle is refused.
+4. No answer is further from the truth than its operation's documentation says.
+5. A number that I print reads back as the same number.
+6. An overflow or an undefined result never looks like an ordinary number, and never crashes my program.

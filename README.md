@@ -1,0 +1,2 @@
+# doubledouble
+Numbers held as the sum of two floats, which gives about 31 decimal digits.

@@ -1,0 +1,3 @@
+// Numbers held as the sum of two floats, which gives about 31 decimal digits.
+
+pub module
