@@ -1,3 +1,69 @@
 // Numbers held as the sum of two floats, which gives about 31 decimal digits.
 
 pub module
+
+import ./src/pair { Pair, fast_two_sum, two_sum }
+
+// The number high + low, where `high` is the leading float and `low` is its correction.
+//
+// Adding the correction to the leading float doesn't change it, which means that the correction is
+// at most half a unit in its last place. So each number has just one form, and comparing the fields
+// in order compares the numbers. An infinity or a NaN is in `high`, and has no correction.
+pub type DoubleDouble { pub readonly high: F64, pub readonly low: F64 }
+  where if high.is_finite() { high + low == high } else { low == 0.0 }
+
+DoubleDouble is Ordered
+
+pub const zero: DoubleDouble = DoubleDouble.from_float(0.0)
+pub const one: DoubleDouble = DoubleDouble.from_float(1.0)
+
+// Returns exactly the float's value. The float 0.1 is only within 6e-18 of a tenth, so use `parse`
+// for a decimal fraction.
+pub inline fn DoubleDouble.from_float(x: F64) -> DoubleDouble { DoubleDouble { high: x, low: 0.0 } }
+
+// Returns exactly a + b, for two floats of any sizes and in either order, unless it overflows.
+pub fn DoubleDouble.from_sum(a: F64, b: F64) -> DoubleDouble {
+  // two_sum can overflow on the way to a finite sum, and fast_two_sum can't.
+  from_pair(if a.abs() >= b.abs() { fast_two_sum(a, b) } else { fast_two_sum(b, a) })
+}
+
+// Returns the nearest float.
+pub inline fn DoubleDouble.to_float(self) -> F64 { @high }
+
+pub inline fn DoubleDouble.is_finite(self) -> Bool { @high.is_finite() }
+
+pub inline fn DoubleDouble.is_nan(self) -> Bool { @high.is_nan() }
+
+// Exact.
+pub inline fn DoubleDouble.neg(self) -> DoubleDouble { DoubleDouble { high: -@high, low: -@low } }
+
+// Exact.
+pub inline fn DoubleDouble.abs(self) -> DoubleDouble {
+  if @has_minus_sign() { @neg() } else { self }
+}
+
+// Returns this number times 2^n. It's exact unless a part overflows or underflows.
+pub fn DoubleDouble.ldexp(self, n: Int) -> DoubleDouble { from_scaled_pair(@pair(), n) }
+
+// This is true of -0 too.
+inline fn DoubleDouble.has_minus_sign(self) -> Bool { F64(1).copysign(@high) < 0.0 }
+
+inline fn DoubleDouble.pair(self) -> Pair { Pair { high: @high, low: @low } }
+
+// Takes a normalized pair, or one that has overflowed.
+inline fn from_pair(pair: Pair) -> DoubleDouble {
+  if not pair.high.is_finite() { return DoubleDouble.from_float(pair.high) }
+  DoubleDouble { high: pair.high, low: pair.low }
+}
+
+// Returns a normalized pair times 2^n.
+inline fn from_scaled_pair(pair: Pair, n: Int) -> DoubleDouble {
+  high = pair.high.ldexp(n)
+  if not is_ordinary(high) { return DoubleDouble.from_float(high) }
+
+  // A correction that underflows can round up to half a unit, so the pair is normalized again.
+  from_pair(fast_two_sum(high, pair.low.ldexp(n)))
+}
+
+// Whether a float is finite and isn't zero.
+inline fn is_ordinary(x: F64) -> Bool { 0.0 < x.abs() <= F64.max_value() }

@@ -1,0 +1,44 @@
+// The plain arithmetic that the package is judged by. It works on big integers, and shares no code
+// with the package.
+import big { Integer }
+import doubledouble { DoubleDouble }
+
+// How many bits are kept by the operations that can't be exact.
+pub const precision = 320
+
+// The number whole * 2^exponent.
+pub data Real { whole: Integer, exponent: Int }
+
+pub fn integer(n: i128) -> Real { Real { whole: Integer.from_i128(n), exponent: 0 } }
+
+pub fn float(x: F64) -> Real {
+  (fraction, exponent) = x.frexp()
+  whole = fraction.ldexp(53).to_int() else panic("{x} isn't finite")
+  integer(whole).scaled(exponent - 53)
+}
+
+pub fn exact(x: DoubleDouble) -> Real { float(x.high).add(float(x.low)) }
+
+pub fn Real.scaled(self, n: Int) -> Real { Real { whole: @whole, exponent: @exponent + n } }
+
+pub fn Real.neg(self) -> Real { Real { whole: @whole.neg(), exponent: @exponent } }
+
+pub fn Real.abs(self) -> Real { Real { whole: @whole.abs(), exponent: @exponent } }
+
+pub fn Real.sign(self) -> Int { @whole.sign() }
+
+pub fn Real.add(self, other: Real) -> Real {
+  exponent = min(@exponent, other.exponent)
+  whole = @whole.shl(@exponent - exponent).add(other.whole.shl(other.exponent - exponent))
+  Real { whole, exponent }
+}
+
+pub fn Real.sub(self, other: Real) -> Real { @add(other.neg()) }
+
+pub fn Real.mul(self, other: Real) -> Real {
+  Real { whole: @whole.mul(other.whole), exponent: @exponent + other.exponent }
+}
+
+pub fn Real.compare(self, other: Real) -> Int { @sub(other).sign() }
+
+pub fn Real.is_exactly(self, x: DoubleDouble) -> Bool { @compare(exact(x)) == 0 }
