@@ -1,8 +1,19 @@
 // Numbers held as the sum of two floats, which gives about 31 decimal digits.
+//
+// **Errors.** Each operation's comment bounds its *relative error*: the distance from the exact
+// answer for the arguments as they're held, divided by the size of that answer. Unless the comment
+// gives a range, the bound is for all finite arguments whose answer doesn't overflow. Nothing finer
+// than 5e-324 can be held, so every bound allows a further absolute error of 2e-323. That only
+// matters for answers smaller than about 1e-290.
+//
+// **Limits.** Infinities, NaN and the sign of zero come and go as they do for an F64.
 
 pub module
 
-import ./src/pair { Pair, fast_two_sum, two_sum }
+part src/arithmetic
+
+import hint
+import ./src/pair { Pair, fast_two_sum }
 
 // The number high + low, where `high` is the leading float and `low` is its correction.
 //

@@ -25,3 +25,65 @@ pub inline fn two_product(a: F64, b: F64) -> Pair {
   high = a * b
   Pair { high, low: a.mul_add(b, -high) }
 }
+
+pub inline fn Pair.neg(self) -> Pair { Pair { high: -@high, low: -@low } }
+
+// Multiplies by a power of two, which is exact unless a part leaves the range.
+pub inline fn Pair.times_power(self, power: F64) -> Pair {
+  Pair { high: @high * power, low: @low * power }
+}
+
+// Splits a finite pair into a fraction and a power of two, as F64.frexp does for its leading float.
+pub inline fn Pair.frexp(self) -> (Pair, Int) {
+  (high, exponent) = @high.frexp()
+  (Pair { high, low: @low.ldexp(-exponent) }, exponent)
+}
+
+// The operations below take normalized pairs and return one. Their bounds are on the relative
+// error, in units of u² = 2^-106. Apart from div's, they're from Joldes, Muller and Popescu, "Tight
+// and rigorous error bounds for basic building blocks of double-word arithmetic" (2017), and Muller
+// and Rideau's formalization of it (2022).
+
+// Within 3 u², however much cancels.
+pub inline fn Pair.add(self, other: Pair) -> Pair {
+  highs = two_sum(@high, other.high)
+  lows = two_sum(@low, other.low)
+  sum = fast_two_sum(highs.high, highs.low + lows.high)
+  fast_two_sum(sum.high, lows.low + sum.low)
+}
+
+pub inline fn Pair.sub(self, other: Pair) -> Pair { @add(other.neg()) }
+
+// Within 2 u².
+pub inline fn Pair.add_float(self, x: F64) -> Pair {
+  highs = two_sum(@high, x)
+  fast_two_sum(highs.high, @low + highs.low)
+}
+
+// Within 4 u².
+pub inline fn Pair.mul(self, other: Pair) -> Pair {
+  highs = two_product(@high, other.high)
+  crossed = @low.mul_add(other.high, @high.mul_add(other.low, @low * other.low))
+  fast_two_sum(highs.high, highs.low + crossed)
+}
+
+// Within 2 u².
+pub inline fn Pair.mul_float(self, x: F64) -> Pair {
+  highs = two_product(@high, x)
+  fast_two_sum(highs.high, @low.mul_add(x, highs.low))
+}
+
+// Within 11 u², unless the dividend is so small that the remainder underflows. The remainder's
+// first step is exact, its other two cost 2 u² and 3 u², and the last division costs 3 u² for its
+// rounding and 3 u² for leaving out the divisor's correction.
+pub inline fn Pair.div(self, other: Pair) -> Pair {
+  quotient = @high / other.high
+  remainder = quotient.mul_add(-other.low, quotient.mul_add(-other.high, @high) + @low)
+  fast_two_sum(quotient, remainder / other.high)
+}
+
+// Within 3 u², with the same exception as div.
+pub inline fn Pair.div_float(self, x: F64) -> Pair {
+  quotient = @high / x
+  fast_two_sum(quotient, (quotient.mul_add(-x, @high) + @low) / x)
+}

@@ -42,3 +42,35 @@ pub fn Real.mul(self, other: Real) -> Real {
 pub fn Real.compare(self, other: Real) -> Int { @sub(other).sign() }
 
 pub fn Real.is_exactly(self, x: DoubleDouble) -> Bool { @compare(exact(x)) == 0 }
+
+pub fn Real.div(self, other: Real) -> Real {
+  shift = max(precision + other.whole.magnitude.bit_length() - @whole.magnitude.bit_length(), 0)
+  division = @whole.shl(shift).div_rem_truncated(other.whole) else panic("division by zero")
+  Real { whole: division.quotient, exponent: @exponent - other.exponent - shift }
+}
+
+// Keeps the leading `bits` bits.
+pub fn Real.shortened(self, bits: Int = precision) -> Real {
+  extra = max(@whole.magnitude.bit_length() - bits, 0)
+  Real { whole: @whole.shr(extra), exponent: @exponent + extra }
+}
+
+pub fn Real.to_float(self) -> F64 {
+  short = @shortened(62)
+  F64(short.whole.to_int() else panic("62 bits fit in an Int")).ldexp(short.exponent)
+}
+
+// Returns the relative error of an answer, as the documentation defines it: after the absolute
+// error that's allowed for underflow. An infinity stands for any number that overflows.
+pub fn error(answer: DoubleDouble, truth: Real) -> F64 {
+  if answer.is_nan() { return F64.infinity() }
+  distance = if answer.is_finite() {
+    exact(answer).sub(truth).abs().sub(float(2e-323))
+  } else {
+    overflow = float(F64.max_value()).add(integer(1).scaled(970))
+    if answer.high > 0.0 { overflow.sub(truth) } else { overflow.add(truth) }
+  }
+
+  if distance.sign() <= 0 { return 0.0 }
+  if truth.sign() == 0 { F64.infinity() } else { distance.div(truth.abs()).to_float() }
+}

@@ -53,3 +53,29 @@ pub fn draw_any(edit rng: Rng) -> DoubleDouble {
     else => draw(edit rng, -60, 60)
   }
 }
+
+// The floats at which functions have special cases.
+pub const landmarks: List<F64> = [
+  0.0,
+  -0.0,
+  1.0,
+  -1.0,
+  2.0,
+  -2.0,
+  0.5,
+  -0.5,
+  3.0,
+  -3.0,
+  F64.infinity(),
+  -F64.infinity(),
+  F64.nan(),
+]
+
+// Whether an answer is the same zero, infinity or NaN as a float's, or else is close to it.
+pub fn is_like(answer: DoubleDouble, plain: F64) -> Bool {
+  if plain == 0.0 or not plain.is_finite() {
+    return answer.high.bits() == plain.bits() and answer.low == 0.0
+  }
+
+  (answer.high - plain).abs() <= 1e-15 * plain.abs()
+}
