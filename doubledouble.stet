@@ -10,7 +10,7 @@
 
 pub module
 
-part src/arithmetic
+part src/arithmetic, src/integers
 
 import hint
 import ./src/pair { Pair, fast_two_sum }

@@ -74,3 +74,8 @@ pub fn error(answer: DoubleDouble, truth: Real) -> F64 {
   if distance.sign() <= 0 { return 0.0 }
   if truth.sign() == 0 { F64.infinity() } else { distance.div(truth.abs()).to_float() }
 }
+
+pub fn Real.floor(self) -> Real {
+  whole = if @exponent >= 0 { @whole.shl(@exponent) } else { @whole.shr(-@exponent) }
+  Real { whole, exponent: 0 }
+}
