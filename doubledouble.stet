@@ -10,10 +10,12 @@
 
 pub module
 
-part src/arithmetic, src/integers
+part src/arithmetic, src/integers, src/reading
 
+import big { Integer }
 import hint
 import ./src/pair { Pair, fast_two_sum }
+import ./src/ratio { Ratio }
 
 // The number high + low, where `high` is the leading float and `low` is its correction.
 //

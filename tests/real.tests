@@ -79,3 +79,15 @@ pub fn Real.floor(self) -> Real {
   whole = if @exponent >= 0 { @whole.shl(@exponent) } else { @whole.shr(-@exponent) }
   Real { whole, exponent: 0 }
 }
+
+// Reads a number such as "-1.25e-3".
+pub fn decimal(text: Str) -> Real {
+  (mantissa, power) = text.cut('e')
+  (whole, fraction) = mantissa.cut('.')
+  digits = Integer.parse_decimal("{whole}{fraction else ""}") else panic("{text} has bad digits")
+  written = (power else "0").to_int() else panic("{text} has a bad exponent")
+  exponent = written - (fraction else "").size
+  scale = Real { whole: Integer.from_int(10).pow(exponent.abs()), exponent: 0 }
+  unscaled = Real { whole: digits, exponent: 0 }
+  if exponent >= 0 { unscaled.mul(scale) } else { unscaled.div(scale) }
+}

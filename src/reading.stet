@@ -1,0 +1,49 @@
+// Reading decimal text.
+
+part of doubledouble
+
+// Every point at which a part's rounding changes is a multiple of 2^-1075, and so of 10^-1075. So
+// all that matters about the digits past this place is whether any of them isn't zero.
+const last_place_that_counts = 1075
+
+// Reads a decimal number such as `2`, `-.5` or `+1.e-3`, with any number of digits. The leading
+// float and its correction are each rounded to the nearest, so the relative error is at most 1e-32.
+//
+// Like Str.parse_float, it fails with `:too_large` for a number that overflows, and with
+// `:malformed` for what isn't a number, including "NaN", "Infinity" and text with spaces around it.
+pub fn DoubleDouble.parse(text: Str) -> DoubleDouble fails ParseError {
+  claim succeeds == (text.to_float() is not none)
+
+  // This checks the syntax and the range, so what follows never meets a huge power of ten.
+  rough = text.parse_float()
+  if rough == 0.0 { return DoubleDouble.from_float(rough) }
+  (digits, exponent) = digits_that_count(text)
+  size = nearest_to_decimal(digits, exponent) else panic("parse_float found that it fits")
+  if rough < 0.0 { size.neg() } else { size }
+}
+
+// Returns a whole number and a power of ten, whose product rounds as the text's size does. The text
+// has to be a number whose nearest float is finite and isn't zero.
+fn digits_that_count(text: Str) -> (Integer, Int) {
+  (mantissa, power) = text.cut(if text.has('E') { 'E' } else { 'e' })
+  (whole, after_point) = mantissa.trim_prefix("-").trim_prefix("+").cut('.')
+  fraction = after_point else ""
+  written_exponent = (power else "0").to_int() else panic("the number is within a float's range")
+
+  var digits = "{whole}{fraction}", exponent = written_exponent - fraction.size
+  if exponent < -last_place_that_counts {
+    kept = digits.size + exponent + last_place_that_counts
+    has_more = digits.bytes[kept..].any(digit => digit != '0')
+    digits.truncate(kept)
+    digits.push(if has_more { '1' } else { '0' })
+    exponent = -last_place_that_counts - 1
+  }
+
+  significant = digits[digits.skip(0, "0")..]
+  (Integer.parse_decimal(significant) else panic("at most 1,385 digits are left"), exponent)
+}
+
+// Returns the number nearest to digits * 10^exponent, or none if that overflows.
+fn nearest_to_decimal(digits: Integer, exponent: Int) -> DoubleDouble? {
+  from_pair(try Ratio.from_scaled(digits, 10, exponent).nearest_pair())
+}
