@@ -10,7 +10,7 @@
 
 pub module
 
-part src/arithmetic, src/integers, src/reading
+part src/arithmetic, src/integers, src/reading, src/printing
 
 import big { Integer }
 import hint

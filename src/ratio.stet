@@ -28,6 +28,13 @@ pub fn Ratio.add(self, other: Ratio) -> Ratio {
   }
 }
 
+// Returns this divided by 10^exponent, and rounded to a whole number.
+pub fn Ratio.in_units_of_ten_to(self, exponent: Int, rounding: Round) -> Integer {
+  scaled = Ratio.from_scaled(@numerator, 10, -exponent)
+  divisor = @denominator.mul(scaled.denominator)
+  scaled.numerator.div_rounded(divisor, rounding) else panic("a denominator is never zero")
+}
+
 // Returns the nearest float, and the float nearest to what that leaves, normalized. Returns none if
 // the first would be infinite.
 pub fn Ratio.nearest_pair(self) -> Pair? {

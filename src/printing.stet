@@ -1,0 +1,104 @@
+// Writing decimal text. Digits are worked out from the number's exact value, and rounded once.
+
+part of doubledouble
+
+// Every float is a multiple of 2^-1074, so it has only zeros past this decimal place.
+const last_place_with_digits = 1074
+
+// "{x}" has as many digits as it takes for `parse` to give x back, in the style of an F64. That's
+// usually 31 to 34, but a number that's exactly a float, or has a very small correction, can take
+// hundreds. For a fixed number of digits, use `to_scientific` or `to_fixed`.
+//
+// JSON and other formats hold the same text, and read back "NaN" and "Infinity" too.
+pub DoubleDouble is Shown, FromText {
+  is_number = true
+  misfit = "must be a decimal number"
+
+  fn text(self) -> Text {
+    if not is_ordinary(@high) { return "{@high}" }
+    (digits, exponent) = digits_that_read_back(@abs())
+    @sign_text() + in_float_style(digits, exponent)
+  }
+
+  fn read(text: Str) -> DoubleDouble? {
+    if text.to_inf_or_nan() is some(x) { return DoubleDouble.from_float(x) }
+    DoubleDouble.parse(text) catch _ { return none }
+  }
+}
+
+// Writes `places` digits after the point, as in "-12.50". As in F64.to_fixed, the last digit is
+// rounded to the nearest, a tie goes away from zero, and a tiny negative number gives "-0.00".
+pub fn DoubleDouble.to_fixed(self, places: Size) -> Text {
+  if not @is_finite() { return "{@high}" }
+  @sign_text() + with_point(rounded_digits(@abs(), -places), places)
+}
+
+// Writes `count` significant digits and an exponent, as in "-1.250e+1". It rounds as to_fixed does.
+pub fn DoubleDouble.to_scientific(self, count: Size) -> Text {
+  require count >= 1
+
+  if not @is_finite() { return "{@high}" }
+  if @high == 0.0 { return with_exponent("0".repeat(count), 0) }
+  first_place = place_of_first_digit(@abs())
+  digits = rounded_digits(@abs(), first_place + 1 - count)
+
+  // Rounding up a run of nines makes one digit more.
+  @sign_text() + with_exponent(digits[..count], first_place + digits.size - count)
+}
+
+// Returns digits, and the power of ten to multiply them by, for a finite number above zero.
+fn digits_that_read_back(x: DoubleDouble) -> (Text, Int) {
+  // The numbers that read as x span at most the gap between two corrections. A power of ten that's
+  // larger than the gap has at most one multiple there, and any shorter form is that one without
+  // its last zeros. So this starts from such a power, and has its answer within three passes.
+  gap = x.low.abs().nextafter(F64.infinity()) - x.low.abs()
+  coarsest = Int(gap.log10().floor()) + 1
+  value = exact_value(x)
+  for exponent in reverse -last_place_with_digits..coarsest + 1 {
+    whole = value.in_units_of_ten_to(exponent, :half_even)
+    if nearest_to_decimal(whole, exponent) == some(x) {
+      digits = whole.decimal()
+      short = digits.trim_chars("0")
+      return (short, exponent + digits.size - short.size)
+    }
+  }
+
+  panic("a number's exact digits read back as that number")
+}
+
+// Returns the digits of the whole number that's nearest to x / 10^exponent.
+fn rounded_digits(x: DoubleDouble, exponent: Int) -> Text {
+  last = max(exponent, -last_place_with_digits)
+  exact_value(x).in_units_of_ten_to(last, :half_up).decimal() + "0".repeat(last - exponent)
+}
+
+// Returns the n for which 10^n <= x < 10^(n + 1).
+fn place_of_first_digit(x: DoubleDouble) -> Int {
+  // A float's logarithm can be one too high beside a power of ten, so it's only a start.
+  below = Int(x.high.log10().floor()) - 1
+  below + exact_value(x).in_units_of_ten_to(below, :down).decimal().size - 1
+}
+
+fn exact_value(x: DoubleDouble) -> Ratio { Ratio.from_float(x.high).add(Ratio.from_float(x.low)) }
+
+fn DoubleDouble.sign_text(self) -> Str {
+  if @high < 0.0 { "-" } else { "" }
+}
+
+// Writes digits * 10^exponent. Like an F64, it shows an exponent below 1e-6 and from 1e21 up.
+fn in_float_style(digits: Str, exponent: Int) -> Text {
+  first_place = exponent + digits.size - 1
+  if not (-6 <= first_place < 21) { return with_exponent(digits, first_place) }
+  if exponent >= 0 { digits + "0".repeat(exponent) } else { with_point(digits, -exponent) }
+}
+
+fn with_exponent(digits: Str, first_place: Int) -> Text {
+  "{with_point(digits, digits.size - 1)}e{if first_place < 0 { "" } else { "+" }}{first_place}"
+}
+
+// Puts a point before the last `places` digits, with zeros in front if there are too few.
+fn with_point(digits: Str, places: Size) -> Text {
+  var text = digits.pad_start(places + 1, '0')
+  if places > 0 { text.insert(text.size - places, ".") }
+  text
+}
