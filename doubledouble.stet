@@ -11,10 +11,11 @@
 pub module
 
 part src/arithmetic, src/integers, src/reading, src/printing
+part src/roots
 
 import big { Integer }
 import hint
-import ./src/pair { Pair, fast_two_sum }
+import ./src/pair { Pair, fast_two_sum, two_product }
 import ./src/ratio { Ratio }
 
 // The number high + low, where `high` is the leading float and `low` is its correction.

@@ -87,3 +87,10 @@ pub inline fn Pair.div_float(self, x: F64) -> Pair {
   quotient = @high / x
   fast_two_sum(quotient, (quotient.mul_add(-x, @high) + @low) / x)
 }
+
+// Within 25/8 u², for a pair above zero, with the same exception as div. The bound is from Lefèvre
+// and others, "Accurate calculation of Euclidean norms using double-word arithmetic" (2023).
+pub inline fn Pair.sqrt(self) -> Pair {
+  root = @high.sqrt()
+  fast_two_sum(root, (root.mul_add(-root, @high) + @low) / (2.0 * root))
+}
