@@ -11,11 +11,12 @@
 pub module
 
 part src/arithmetic, src/integers, src/reading, src/printing
-part src/roots
+part src/roots, src/exponentials
 
 import big { Integer }
 import hint
-import ./src/pair { Pair, fast_two_sum, two_product }
+import ./src/constants { fraction, inverse_factorial, nearest, pieces }
+import ./src/pair { Pair, fast_two_sum, nearest_whole, polynomial, two_product, two_sum }
 import ./src/ratio { Ratio }
 
 // The number high + low, where `high` is the leading float and `low` is its correction.

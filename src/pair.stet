@@ -94,3 +94,33 @@ pub inline fn Pair.sqrt(self) -> Pair {
   root = @high.sqrt()
   fast_two_sum(root, (root.mul_add(-root, @high) + @low) / (2.0 * root))
 }
+
+pub inline fn Pair.normalized(self) -> Pair { fast_two_sum(@high, @low) }
+
+// Returns self * x + plus, where `plus` is zero or is at least the size of the product. That makes
+// it much quicker than mul and add. The pairs needn't be quite normalized, and the answer isn't.
+pub inline fn Pair.mul_add(self, x: Pair, plus: Pair) -> Pair {
+  product = two_product(@high, x.high)
+  sum = fast_two_sum(plus.high, product.high)
+  crossed = @low.mul_add(x.high, @high.mul_add(x.low, product.low))
+  Pair { high: sum.high, low: (crossed + plus.low) + sum.low }
+}
+
+// Returns the polynomial's value at an x so small that each term is far less than the one before.
+// The terms from `rough_from` on only reach the correction, so plain floats are enough for them.
+pub inline fn polynomial<n>(x: Pair, coefficients: [Pair; n], rough_from: Size) -> Pair {
+  require rough_from < n
+
+  var rough = coefficients[n - 1].high
+  for i in reverse rough_from..n - 1 { rough = rough.mul_add(x.high, coefficients[i].high) }
+  var sum = Pair { high: rough, low: 0.0 }
+  for i in reverse 0..rough_from { sum = sum.mul_add(x, coefficients[i]) }
+  sum
+}
+
+// Returns the whole number that's nearest to x, for x up to 2^51 in size. The sum has no bits left
+// for a fraction.
+pub inline fn nearest_whole(x: F64) -> F64 {
+  shift = F64(3 << 51)
+  (x + shift) - shift
+}

@@ -28,6 +28,13 @@ pub fn Ratio.add(self, other: Ratio) -> Ratio {
   }
 }
 
+pub fn Ratio.mul(self, other: Ratio) -> Ratio {
+  Ratio {
+    numerator: @numerator.mul(other.numerator),
+    denominator: @denominator.mul(other.denominator),
+  }
+}
+
 // Returns this divided by 10^exponent, and rounded to a whole number.
 pub fn Ratio.in_units_of_ten_to(self, exponent: Int, rounding: Round) -> Integer {
   scaled = Ratio.from_scaled(@numerator, 10, -exponent)
