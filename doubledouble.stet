@@ -11,7 +11,7 @@
 pub module
 
 part src/arithmetic, src/integers, src/reading, src/printing
-part src/roots, src/exponentials
+part src/roots, src/exponentials, src/logarithms
 
 import big { Integer }
 import hint

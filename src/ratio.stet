@@ -35,6 +35,10 @@ pub fn Ratio.mul(self, other: Ratio) -> Ratio {
   }
 }
 
+pub fn Ratio.reciprocal(self) -> Ratio {
+  Ratio { numerator: @denominator, denominator: @numerator }
+}
+
 // Returns this divided by 10^exponent, and rounded to a whole number.
 pub fn Ratio.in_units_of_ten_to(self, exponent: Int, rounding: Round) -> Integer {
   scaled = Ratio.from_scaled(@numerator, 10, -exponent)

@@ -38,3 +38,24 @@ pub fn expm1(x: Real) -> Real {
 
   sum
 }
+
+// Newton's method, on exp.
+pub fn ln(x: Real) -> Real {
+  if (x.to_float() - 1.0).abs() <= 0.5 { return log1p(x.sub(integer(1))) }
+  size = x.whole.magnitude.bit_length() + x.exponent
+  var y = float(x.scaled(-size).to_float().ln() + F64(size) * F64(2).ln())
+  for _ in 0..3 { y = y.add(x.div(exp(y))).sub(integer(1)).shortened() }
+  y
+}
+
+// Newton's method, on expm1.
+pub fn log1p(x: Real) -> Real {
+  if x.to_float().abs() > 0.75 { return ln(x.add(integer(1))) }
+  var y = float(x.to_float().log1p())
+  for _ in 0..3 {
+    grown = expm1(y)
+    y = y.add(x.sub(grown).div(grown.add(integer(1)))).shortened()
+  }
+
+  y
+}

@@ -1,0 +1,106 @@
+// Logarithms, and powers that are made from them. An argument is split into a power of two, a
+// number from a table and a factor very near 1, whose logarithm is a short series.
+
+part of doubledouble
+
+// The natural logarithm of 10. Relative error at most 1e-32.
+pub const ln_10: DoubleDouble = from_pair(nearest(constants.ln(10, 1)))
+
+const log2_e: Pair = nearest(constants.ln(2, 1).reciprocal())
+const log10_e: Pair = nearest(constants.ln(10, 1).reciprocal())
+
+// The table covers 1 + j / 256 for these j, which is from about √½ to √2. Having 1 in the middle
+// keeps a small logarithm from being the difference of two large ones.
+const ln_steps = 256
+const first_ln_step = -75
+const last_ln_step = 106
+const least_ln_offset = F64(first_ln_step) / ln_steps
+const most_ln_offset = F64(last_ln_step) / ln_steps
+
+const step_logarithms: List<Pair> = List.filled_by(
+  last_ln_step - first_ln_step + 1,
+  i => nearest(constants.ln(ln_steps + first_ln_step + i, ln_steps)),
+)
+
+// The series for (atanh(t) - t) / t^3, in powers of t^2.
+const odd_series: [Pair; 6] = arrays.map([3, 5, 7, 9, 11, 13], n => nearest(fraction(1, n)))
+
+// Up to this size, multiplying out a whole exponent loses about as little as a logarithm would.
+const max_multiplied_exponent = 1024.0
+
+// The natural logarithm. Relative error at most 2e-31, even beside 1. Zero gives minus infinity,
+// and a negative number gives NaN.
+pub fn DoubleDouble.ln(self) -> DoubleDouble {
+  if not @has_logarithm() { return DoubleDouble.from_float(@high.ln()) }
+  (doublings, rest) = split_logarithm(@pair())
+  from_pair(ln_2.pair().mul_float(doublings).add(rest))
+}
+
+// Returns ln(1 + x), keeping the digits that adding would lose when x is small. Relative error at
+// most 2e-31, for x above -1.
+pub fn DoubleDouble.log1p(self) -> DoubleDouble {
+  if @high == 0.0 { return self }
+  if least_ln_offset <= @high <= most_ln_offset { return from_pair(ln_near_one(@pair())) }
+  @add_float(1.0).ln()
+}
+
+// Relative error at most 3e-31, for numbers above zero. A power of two gives its exponent exactly.
+pub fn DoubleDouble.log2(self) -> DoubleDouble {
+  if not @has_logarithm() { return @ln() }
+  (doublings, rest) = split_logarithm(@pair())
+  from_pair(rest.mul(log2_e).add_float(doublings))
+}
+
+// Relative error at most 3e-31, for numbers above zero. A power of ten from 1e-290 up, as `parse`
+// reads it, gives its exponent exactly.
+pub fn DoubleDouble.log10(self) -> DoubleDouble {
+  if not @has_logarithm() { return @ln() }
+  log = from_pair(@ln().pair().mul(log10_e))
+
+  // Without this, the floor of log10(1000) could be 2.
+  is_nearly_whole = log.high >= -290.0 and log.high == log.high.floor()
+  if is_nearly_whole and nearest_to_decimal(Integer.from_int(1), Int(log.high)) == some(self) {
+    return DoubleDouble.from_float(log.high)
+  }
+
+  log
+}
+
+// Returns x^y. Relative error at most (1 + |y ln x|) × 3e-31, which is under 3e-28 for any answer
+// that's in range. But a whole y from -1024 to 1024 goes to `powi` and has its bound, so that 2^10
+// is exactly 1024. A finite x below zero gives NaN unless y is whole.
+pub fn DoubleDouble.pow(self, y: DoubleDouble) -> DoubleDouble {
+  if self == one { return one }
+  is_whole = y.floor() == y
+  if is_whole and y.high.abs() <= max_multiplied_exponent { return @powi(Int(y.high)) }
+  if @high < 0.0 and @is_finite() and not is_whole { return DoubleDouble.from_float(F64.nan()) }
+
+  // An infinite y times the logarithm of 1 would be NaN.
+  size = if @abs() == one { one } else { @abs().ln().mul(y).exp() }
+  is_odd = is_whole and (y.high % 2.0 + y.low % 2.0).abs() == 1.0
+  if @has_minus_sign() and is_odd { size.neg() } else { size }
+}
+
+inline fn DoubleDouble.has_logarithm(self) -> Bool { 0.0 < @high <= F64.max_value() }
+
+// Returns a whole k and a small r, such that ln(x) = k ln(2) + r.
+inline fn split_logarithm(x: Pair) -> (F64, Pair) {
+  (mantissa, exponent) = x.high.frexp()
+  doublings = if mantissa < 1.0 + least_ln_offset { exponent - 1 } else { exponent }
+  offset = fast_two_sum(x.high.ldexp(-doublings) - 1.0, x.low.ldexp(-doublings))
+  (F64(doublings), ln_near_one(offset))
+}
+
+// Returns ln(1 + offset), for an offset that the table covers. With c as the nearest entry, that's
+// ln(c) + 2 atanh(s / 2), where s is the distance from c divided by the mean of c and 1 + offset.
+inline fn ln_near_one(offset: Pair) -> Pair {
+  j = nearest_whole(offset.high * ln_steps)
+  distance = fast_two_sum(offset.high - j / ln_steps, offset.low)
+  s = distance.div(distance.times_power(0.5).add_float(1.0 + j / ln_steps))
+  step_logarithms[Int(j) - first_ln_step].add(odd_sum(s, s.mul(s).times_power(0.25)))
+}
+
+// Returns t (1 + w/3 + w^2/5 + …), for a w up to 2^-16 in size.
+inline fn odd_sum(t: Pair, w: Pair) -> Pair {
+  polynomial(w, odd_series, 3).mul_add(t.mul(w), t).normalized()
+}

@@ -1,0 +1,103 @@
+import doubledouble { DoubleDouble, ln_10, ln_2, one, zero }
+import random
+import ./functions { exp, ln, log1p }
+import ./real { decimal, error, exact, integer }
+import ./samples { draw, draw_any, draw_around, infinity, is_like, landmarks, largest, number }
+
+// These digits, and the others here, are from mpmath.
+const true_ln_2 = "0.69314718055994530941723212145817656807550013436025"
+const true_ln_10 = "2.3025850929940456840179914546843642076011014886288"
+
+fn expect_accurate(x: DoubleDouble) {
+  truth = ln(exact(x))
+  expect error(x.ln(), truth) <= 2e-31
+  expect error(x.log2(), truth.div(decimal(true_ln_2))) <= 3e-31
+  expect error(x.log10(), truth.div(decimal(true_ln_10))) <= 3e-31
+}
+
+test "logarithms keep their bounds over the whole range, and beside 1" (seed: u64) {
+  var rng = random.new(seed)
+  expect_accurate(draw_any(edit rng).abs())
+  expect_accurate(draw(edit rng, -2, 1).abs())
+  expect_accurate(draw(edit rng, -120, -2).add(one))
+}
+
+test "logarithms keep their bounds at each table entry, and halfway between two" {
+  var rng = random.new(1)
+  for n in 355..=730 { expect_accurate(draw_around(edit rng, F64(n) / 512.0)) }
+}
+
+test "logarithms keep their bounds at the ends of the range" {
+  expect_accurate(each(largest, number(5e-324), DoubleDouble.from_sum(1.0, 5e-324)))
+  expect error(largest.log1p(), log1p(exact(largest))) <= 2e-31
+  expect number(5e-324).log1p() == number(5e-324)
+}
+
+test "log1p keeps its bound for everything above -1" (seed: u64) {
+  var rng = random.new(seed)
+  near_minus_one = draw(edit rng, -300, -2).abs().sub(one)
+  for x in [draw_any(edit rng).abs(), draw(edit rng, -12, -2), near_minus_one] {
+    expect error(x.log1p(), log1p(exact(x))) <= 2e-31
+  }
+}
+
+test "logarithms have their known digits" {
+  expect error(ln_10, decimal(true_ln_10)) <= 1e-32
+  expect error(number(2.0).ln(), decimal(true_ln_2)) <= 2e-31
+  expect error(number(1.25).ln(), decimal("0.2231435513142097557662950903098345033746")) <= 2e-31
+}
+
+test "a power of the base gives its exponent exactly" {
+  for n in -1074..=1023 { expect one.ldexp(n).log2() == DoubleDouble.from_int(n) }
+  for n in -290..=308 {
+    expect DoubleDouble.parse("1e{n}").log10() == DoubleDouble.from_int(n)
+  }
+
+  expect number(1000.0).sub_float(1e-25).log10().floor() == number(2.0)
+}
+
+test "powers keep their bound, into overflow and underflow" (seed: u64) {
+  var rng = random.new(seed)
+  for x in [draw_any(edit rng).abs(), draw(edit rng, -100, -2).add(one)] {
+    if x == one { continue }
+    y = draw(edit rng, -8, 9).div(x.ln())
+    if not y.is_finite() { continue }
+    exponent = exact(y).mul(ln(exact(x)))
+    is_multiplied = y.floor() == y and y.high.abs() <= 1024.0
+    bound = if is_multiplied {
+      y.high.abs() * 2e-31
+    } else {
+      (1.0 + exponent.to_float().abs()) * 3e-31
+    }
+
+    expect error(x.pow(y), exp(exponent)) <= bound
+  }
+}
+
+test "a small whole power is exact" {
+  expect number(2.0).pow(number(10.0)) == number(1024.0)
+  expect number(-1.5).pow(number(3.0)) == number(-3.375)
+}
+
+test "a negative number's power has its sign from the exponent's last digit" {
+  base = DoubleDouble.from_sum(-1.0, -1e-20)
+  for last in -3..=3 {
+    y = DoubleDouble.from_sum(each(1e20, -1e20, 2000.0), F64(last))
+    size = base.abs().pow(y)
+    expect base.pow(y) == if last % 2 == 0 { size } else { size.neg() }
+  }
+
+  expect base.pow(DoubleDouble.from_sum(3.0, 1e-40)).is_nan()
+  expect base.pow(infinity) == infinity and base.pow(infinity.neg()) == zero
+}
+
+test "zeros, infinities and NaN come out as they do for floats" {
+  for a in landmarks {
+    x = number(a)
+    expect is_like(x.ln(), a.ln()) and is_like(x.log1p(), a.log1p())
+    expect is_like(x.log2(), a.log2()) and is_like(x.log10(), a.log10())
+    for b in landmarks + [2001.0, -2001.0, 2000.0] { expect is_like(x.pow(number(b)), a.pow(b)) }
+  }
+
+  expect DoubleDouble.from_sum(-1.0, -1e-40).log1p().is_nan()
+}
