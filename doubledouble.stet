@@ -11,7 +11,7 @@
 pub module
 
 part src/arithmetic, src/integers, src/reading, src/printing
-part src/roots, src/exponentials, src/logarithms
+part src/roots, src/exponentials, src/logarithms, src/trigonometry
 
 import big { Integer }
 import hint

@@ -41,6 +41,18 @@ pub fn ln(p: Int, q: Int) -> Ratio {
   series(2 * gap, sum, k => (gap * gap * (2 * k - 1), sum * sum * (2 * k + 1)))
 }
 
+pub fn sin(p: Int, q: Int) -> Ratio { series(p, q, k => (-p * p, q * q * 2 * k * (2 * k + 1))) }
+
+pub fn cos(p: Int, q: Int) -> Ratio { series(1, 1, k => (-p * p, q * q * 2 * k * (2 * k - 1))) }
+
+// Returns atan(p / q), by Euler's series.
+pub fn atan(p: Int, q: Int) -> Ratio {
+  square = p * p + q * q
+  series(p * q, square, k => (2 * k * p * p, (2 * k + 1) * square))
+}
+
+pub fn half_pi() -> Ratio { atan(1, 1).mul(fraction(2, 1)) }
+
 // Adds up a series that starts with p / q. Term k is the one before it times the fraction step(k).
 fn series(p: Int, q: Int, step: fn(Int) -> (Int, Int)) -> Ratio {
   one = Integer.from_int(1).shl(places)

@@ -1,5 +1,5 @@
 // Slow, plain versions of the package's functions, good to about 90 digits.
-import ./real { Real, float, integer, precision }
+import ./real { Real, decimal, float, integer, precision }
 
 // Returns the nth root of a number above zero, by Newton's method.
 pub fn root(x: Real, n: Int) -> Real {
@@ -59,3 +59,23 @@ pub fn log1p(x: Real) -> Real {
 
   y
 }
+
+// The digits are from mpmath. There are enough to reduce any angle that the package accepts.
+pub const true_pi: Real = decimal(
+  "3.14159265358979323846264338327950288419716939937510582097494459230781640628620899862803482534"
+)
+
+pub fn sin(x: Real) -> Real {
+  half_turns = x.div(true_pi).add(float(0.5)).floor()
+  r = x.sub(half_turns.mul(true_pi)).shortened()
+  var term = r, sum = r, k = 1
+  while not is_negligible(term, sum) {
+    k += 2
+    term = term.mul(r).mul(r).div(integer(-k * (k - 1))).shortened()
+    sum = sum.add(term).shortened()
+  }
+
+  if half_turns.whole.magnitude.is_odd() { sum.neg() } else { sum }
+}
+
+pub fn cos(x: Real) -> Real { sin(x.add(true_pi.scaled(-1))) }

@@ -1,0 +1,77 @@
+import doubledouble { AngleTooLarge, DoubleDouble, half_pi, max_angle, one, pi, tau, zero }
+import random
+import ./functions { cos, sin, true_pi }
+import ./real { Real, decimal, error, exact, float, integer }
+import ./samples { draw, draw_around, infinity, is_like, largest, nan, number }
+
+fn expect_accurate(x: DoubleDouble) {
+  (sine, cosine) = (sin(exact(x)), cos(exact(x)))
+  expect error(x.sin(), sine) <= 2e-31
+  expect error(x.cos(), cosine) <= 2e-31
+  expect error(x.tan(), sine.div(cosine)) <= 4e-31
+  expect x.sin_cos() == (x.sin(), x.cos())
+  expect x.neg().sin_cos() == (x.sin().neg(), x.cos())
+  expect x.sin().abs() <= one and x.cos().abs() <= one
+}
+
+test "the bounds hold for angles of every size that's accepted" (seed: u64) {
+  var rng = random.new(seed)
+  expect_accurate(draw(edit rng, -10, 4))
+  expect_accurate(draw(edit rng, 0, 48))
+  expect_accurate(draw(edit rng, -1074, -10))
+  high = 1e15 - 1.0 - F64(rng.below(1 << 51)) / 8.0
+  expect_accurate(draw_around(edit rng, high))
+}
+
+test "the bounds hold at each table entry, and halfway between two" {
+  var rng = random.new(1)
+  for n in 0..=410 { expect_accurate(draw_around(edit rng, F64(n) / 256.0)) }
+}
+
+fn closest_to(x: Real) -> DoubleDouble {
+  high = x.to_float()
+  DoubleDouble.from_sum(high, x.sub(float(high)).to_float())
+}
+
+test "the bounds hold at and beside multiples of a quarter turn" (seed: u64) {
+  var rng = random.new(seed)
+  quarters = 1 + (rng.below(636_000_000_000_000) >> rng.below(50))
+  x = closest_to(true_pi.scaled(-1).mul(integer(quarters)))
+  expect_accurate(x)
+  expect_accurate(number(x.high))
+  expect_accurate(x.add(x.mul(draw(edit rng, -106, -85))))
+}
+
+test "an angle at the limit has a sine, and anything larger is reported" {
+  expect_accurate(max_angle)
+  expect_accurate(max_angle.sub_float(1e-300))
+  size = each(max_angle.add_float(5e-324), number(1.1e15), number(1e22), largest, infinity)
+  angle = size.mul_float(each(1.0, -1.0))
+  expect angle.sin() fails AngleTooLarge { .. }
+  expect angle.cos() fails AngleTooLarge { .. }
+  expect angle.sin_cos() fails AngleTooLarge { .. }
+  expect angle.tan() fails AngleTooLarge { .. }
+}
+
+fn report(angle: DoubleDouble) -> Text {
+  "{angle.sin()}" catch problem { "{problem}" }
+}
+
+test "the report gives the angle and the limit" {
+  expect report(number(-1e22))
+    == "an angle of -1e+22 radians is too large to reduce accurately (the limit is 1000000000000000)"
+}
+
+// The digits are from mpmath.
+test "sines and cosines have their known digits" {
+  expect error(pi, true_pi) <= 1e-32 and tau == pi.add(pi) and pi == half_pi.add(half_pi)
+  expect error(one.cos(), decimal("0.5403023058681397174009366074429766037323")) <= 2e-31
+  expect error(max_angle.sin(), decimal("0.8582727931702358355238863908484066466002")) <= 2e-31
+  expect error(pi.sin(), decimal("-2.994769809718339554641594267875450189973e-33")) <= 2e-31
+}
+
+test "zeros and NaN come out as they do for floats" {
+  x = each(zero, zero.neg(), nan)
+  expect is_like(x.sin(), x.high.sin()) and is_like(x.cos(), x.high.cos())
+  expect is_like(x.tan(), x.high.tan())
+}
