@@ -12,6 +12,7 @@ pub module
 
 part src/arithmetic, src/integers, src/reading, src/printing
 part src/roots, src/exponentials, src/logarithms, src/trigonometry
+part src/inverse_trigonometry
 
 import big { Integer }
 import hint

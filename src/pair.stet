@@ -33,6 +33,9 @@ pub inline fn Pair.times_power(self, power: F64) -> Pair {
   Pair { high: @high * power, low: @low * power }
 }
 
+// Like times_power, by 2^n, which needn't itself be in range.
+pub inline fn Pair.ldexp(self, n: Int) -> Pair { Pair { high: @high.ldexp(n), low: @low.ldexp(n) } }
+
 // Splits a finite pair into a fraction and a power of two, as F64.frexp does for its leading float.
 pub inline fn Pair.frexp(self) -> (Pair, Int) {
   (high, exponent) = @high.frexp()

@@ -79,3 +79,24 @@ pub fn sin(x: Real) -> Real {
 }
 
 pub fn cos(x: Real) -> Real { sin(x.add(true_pi.scaled(-1))) }
+
+// Halves the angle until it's small, and then sums Gregory's series.
+pub fn atan(x: Real) -> Real {
+  if x.to_float().abs() > 2.0 {
+    return true_pi.scaled(-1).mul(integer(x.sign())).sub(atan(integer(1).div(x)))
+  }
+
+  square = x.mul(x).shortened()
+  if x.to_float().abs() > 0.1 {
+    return atan(x.div(root(square.add(integer(1)), 2).add(integer(1)))).scaled(1)
+  }
+
+  var odd_power = x.shortened(), sum = odd_power, k = 1
+  while not is_negligible(odd_power, sum) {
+    k += 2
+    odd_power = odd_power.mul(square).neg().shortened()
+    sum = sum.add(odd_power.div(integer(k))).shortened()
+  }
+
+  sum
+}
