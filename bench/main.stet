@@ -1,0 +1,36 @@
+// Times each operation, beside a few of F64's for scale.
+import doubledouble { DoubleDouble, pi }
+import random
+import extra/timing
+
+fn main() {
+  var rng = random.new(1)
+  numbers = List.filled_by(1024, _ => pi.mul_float(0.01 + 3.0 * rng.float()))
+  xs = timing.inputs(numbers)
+  pairs = timing.inputs(List.filled_by(numbers.size - 1, i => (numbers[i], numbers[i + 1])))
+  fractions = timing.inputs(numbers.map(x => x.div_float(10.0)))
+  texts = timing.inputs(numbers.map(x => "{x}"))
+
+  report = timing.run(timing.Options { time_per_case: 200ms }, (edit bench) => {
+    bench.time("add", pairs, ((x, y)) => x.add(y))
+    bench.time("mul", pairs, ((x, y)) => x.mul(y))
+    bench.time("div", pairs, ((x, y)) => x.div(y))
+    bench.time("sqrt", xs, x => x.sqrt())
+    bench.time("cbrt", xs, x => x.cbrt())
+    bench.time("exp", xs, x => x.exp())
+    bench.time("ln", xs, x => x.ln())
+    bench.time("pow", pairs, ((x, y)) => x.pow(y))
+    bench.time("sin", xs, x => x.sin())
+    bench.time("sin_cos", xs, x => x.sin_cos())
+    bench.time("tan", xs, x => x.tan())
+    bench.time("atan2", pairs, ((y, x)) => y.atan2(x))
+    bench.time("asin", fractions, x => x.asin())
+    bench.time("parse", texts, text => DoubleDouble.parse(text))
+    bench.time("print", xs, x => "{x}")
+    bench.time("to_scientific", xs, x => x.to_scientific(31))
+    bench.time("F64 exp", xs, x => x.high.exp())
+    bench.time("F64 sin", xs, x => x.high.sin())
+  })
+
+  Console.print(report.text())
+}
