@@ -15,7 +15,6 @@ part src/roots, src/exponentials, src/logarithms, src/trigonometry
 part src/inverse_trigonometry
 
 import big { Integer }
-import hint
 import ./src/constants { fraction, inverse_factorial, nearest, pieces }
 import ./src/pair { Pair, fast_two_sum, nearest_whole, polynomial, two_product, two_sum }
 import ./src/ratio { Ratio }

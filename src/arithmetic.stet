@@ -63,7 +63,6 @@ inline fn is_good_quotient(dividend: DoubleDouble, quotient: Pair) -> Bool {
 }
 
 fn add_at_limits(a: DoubleDouble, b: DoubleDouble) -> DoubleDouble {
-  hint.no_inline()
   plain = a.high + b.high
 
   // The plain sum has the right infinity, NaN or sign of zero.
@@ -76,7 +75,6 @@ fn add_at_limits(a: DoubleDouble, b: DoubleDouble) -> DoubleDouble {
 }
 
 fn mul_at_limits(a: DoubleDouble, b: DoubleDouble) -> DoubleDouble {
-  hint.no_inline()
   if not is_ordinary(a.high) or not is_ordinary(b.high) {
     return DoubleDouble.from_float(a.high * b.high)
   }
@@ -87,7 +85,6 @@ fn mul_at_limits(a: DoubleDouble, b: DoubleDouble) -> DoubleDouble {
 }
 
 fn div_at_limits(a: DoubleDouble, b: DoubleDouble) -> DoubleDouble {
-  hint.no_inline()
   if not is_ordinary(a.high) or not is_ordinary(b.high) {
     return DoubleDouble.from_float(a.high / b.high)
   }

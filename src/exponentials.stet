@@ -3,8 +3,6 @@
 
 part of doubledouble
 
-import arrays
-
 // The base of natural logarithms. Relative error at most 1e-32.
 pub const e: DoubleDouble = from_pair(nearest(constants.e()))
 
@@ -27,8 +25,7 @@ const step_powers: List<StepPower> = List.filled_by(steps_per_doubling, i => {
 })
 
 // The series for (e^r - 1 - r) / r^2.
-const exp_series: [Pair; 9] =
-  arrays.map([2, 3, 4, 5, 6, 7, 8, 9, 10], n => nearest(inverse_factorial(n)))
+const exp_series: List<Pair> = [2, 3, 4, 5, 6, 7, 8, 9, 10].map(n => nearest(inverse_factorial(n)))
 
 // Returns e^x. Relative error at most 1e-31. It overflows above 709.78, and is zero below -745.14.
 pub fn DoubleDouble.exp(self) -> DoubleDouble {

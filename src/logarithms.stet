@@ -23,7 +23,7 @@ const step_logarithms: List<Pair> = List.filled_by(
 )
 
 // The series for (atanh(t) - t) / t^3, in powers of t^2.
-const odd_series: [Pair; 6] = arrays.map([3, 5, 7, 9, 11, 13], n => nearest(fraction(1, n)))
+const odd_series: List<Pair> = [3, 5, 7, 9, 11, 13].map(n => nearest(fraction(1, n)))
 
 // Up to this size, multiplying out a whole exponent loses about as little as a logarithm would.
 const max_multiplied_exponent = 1024.0

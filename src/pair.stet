@@ -111,11 +111,12 @@ pub inline fn Pair.mul_add(self, x: Pair, plus: Pair) -> Pair {
 
 // Returns the polynomial's value at an x so small that each term is far less than the one before.
 // The terms from `rough_from` on only reach the correction, so plain floats are enough for them.
-pub inline fn polynomial<n>(x: Pair, coefficients: [Pair; n], rough_from: Size) -> Pair {
-  require rough_from < n
+pub inline fn polynomial(x: Pair, coefficients: [Pair], rough_from: Size) -> Pair {
+  require rough_from < coefficients.size
 
-  var rough = coefficients[n - 1].high
-  for i in reverse rough_from..n - 1 { rough = rough.mul_add(x.high, coefficients[i].high) }
+  last = coefficients.size - 1
+  var rough = coefficients[last].high
+  for i in reverse rough_from..last { rough = rough.mul_add(x.high, coefficients[i].high) }
   var sum = Pair { high: rough, low: 0.0 }
   for i in reverse 0..rough_from { sum = sum.mul_add(x, coefficients[i]) }
   sum

@@ -37,7 +37,6 @@ pub fn DoubleDouble.powi(self, n: Int) -> DoubleDouble {
 }
 
 fn sqrt_at_limits(x: DoubleDouble) -> DoubleDouble {
-  hint.no_inline()
   if not is_ordinary(x.high) or x.high < 0.0 { return DoubleDouble.from_float(x.high.sqrt()) }
   from_scaled_pair(x.ldexp(400).pair().sqrt(), -200)
 }

@@ -36,8 +36,8 @@ const step_waves: List<[Pair; 2]> = List.filled_by(2 * last_angle_step + 1, i =>
 })
 
 // The series for (r - sin(r)) / r^3 and (1 - cos(r)) / r^2, in powers of -r^2.
-const sin_series: [Pair; 5] = arrays.map([3, 5, 7, 9, 11], n => nearest(inverse_factorial(n)))
-const cos_series: [Pair; 5] = arrays.map([2, 4, 6, 8, 10], n => nearest(inverse_factorial(n)))
+const sin_series: List<Pair> = [3, 5, 7, 9, 11].map(n => nearest(inverse_factorial(n)))
+const cos_series: List<Pair> = [2, 4, 6, 8, 10].map(n => nearest(inverse_factorial(n)))
 
 // The sine of an angle in radians. Relative error at most 2e-31, even beside a multiple of π, for
 // angles up to 1e15 in size. A larger one is refused, and NaN gives NaN.
@@ -104,7 +104,6 @@ inline fn without_quarter_turns(angle: DoubleDouble, count: F64) -> Pair {
 }
 
 fn exactly_without(angle: DoubleDouble, count: F64) -> Pair {
-  hint.no_inline()
   nearest(exact_value(angle).add(quarter_turn.mul(Ratio.from_float(-count))))
 }
 
