@@ -22,7 +22,7 @@ pub inline fn DoubleDouble.sub(self, other: DoubleDouble) -> DoubleDouble {
   }
 }
 
-// Relative error at most 5e-32. The product of two floats is exact.
+// Relative error at most 5e-32. The product of two floats is exact, if it's 1e-290 or more in size.
 pub inline fn DoubleDouble.mul(self, other: DoubleDouble) -> DoubleDouble {
   product = @pair().mul(other.pair())
   if is_ordinary(product.high) { from_pair(product) } else { mul_at_limits(self, other) }

@@ -39,10 +39,15 @@ const step_waves: List<[Pair; 2]> = List.filled_by(2 * last_angle_step + 1, i =>
 const sin_series: List<Pair> = [3, 5, 7, 9, 11].map(n => nearest(inverse_factorial(n)))
 const cos_series: List<Pair> = [2, 4, 6, 8, 10].map(n => nearest(inverse_factorial(n)))
 
+// Whether high + low is over 1e15 in size, said without the code's order or its constant.
+spec fn is_past_limit(high: F64, low: F64) -> Bool {
+  high > 1e15 or high < -1e15 or (high == 1e15 and low > 0.0) or (high == -1e15 and low < 0.0)
+}
+
 // The sine of an angle in radians. Relative error at most 2e-31, even beside a multiple of π, for
 // angles up to 1e15 in size. A larger one is refused, and NaN gives NaN.
 pub fn DoubleDouble.sin(self) -> DoubleDouble fails AngleTooLarge {
-  claim fails == (@abs() > DoubleDouble.from_float(1e15))
+  claim fails == is_past_limit(@high, @low)
 
   if @high == 0.0 or @is_nan() { return self }
   split_angle(self).sin_after(0)
@@ -50,7 +55,7 @@ pub fn DoubleDouble.sin(self) -> DoubleDouble fails AngleTooLarge {
 
 // The cosine, with the same bound and range as `sin`.
 pub fn DoubleDouble.cos(self) -> DoubleDouble fails AngleTooLarge {
-  claim fails == (@abs() > DoubleDouble.from_float(1e15))
+  claim fails == is_past_limit(@high, @low)
 
   if @is_nan() { return self }
   split_angle(self).sin_after(1)
@@ -58,7 +63,7 @@ pub fn DoubleDouble.cos(self) -> DoubleDouble fails AngleTooLarge {
 
 // Returns what `sin` and `cos` do, in little more than the time of one.
 pub fn DoubleDouble.sin_cos(self) -> (DoubleDouble, DoubleDouble) fails AngleTooLarge {
-  claim fails == (@abs() > DoubleDouble.from_float(1e15))
+  claim fails == is_past_limit(@high, @low)
 
   if @is_nan() { return (self, self) }
   if @high == 0.0 { return (self, one) }
@@ -68,7 +73,7 @@ pub fn DoubleDouble.sin_cos(self) -> (DoubleDouble, DoubleDouble) fails AngleToo
 
 // The tangent. Relative error at most 4e-31, even beside a pole, with the same range as `sin`.
 pub fn DoubleDouble.tan(self) -> DoubleDouble fails AngleTooLarge {
-  claim fails == (@abs() > DoubleDouble.from_float(1e15))
+  claim fails == is_past_limit(@high, @low)
 
   (sine, cosine) = @sin_cos()
   sine.div(cosine)
@@ -78,7 +83,7 @@ pub fn DoubleDouble.tan(self) -> DoubleDouble fails AngleTooLarge {
 data Angle { quarters: Int, step: Int, sin_r: Pair, cos_r_minus_one: Pair }
 
 inline fn split_angle(angle: DoubleDouble) -> Angle fails AngleTooLarge {
-  if angle.abs() > max_angle { fail AngleTooLarge { angle } }
+  if angle > max_angle or angle < max_angle.neg() { fail AngleTooLarge { angle } }
   quarters = nearest_whole(angle.high * (1.0 / quarter_turn_pieces[0]))
   rest = without_quarter_turns(angle, quarters)
   j = nearest_whole(rest.high * angle_steps)

@@ -1,0 +1,60 @@
+// Every operation, on numbers that nobody would mean to give it.
+import doubledouble { DoubleDouble, max_angle, one }
+import random
+import ./samples { draw_any, landmarks, largest, nan, number }
+
+fn answers_for_one(x: DoubleDouble) -> List<DoubleDouble> {
+  var answers: List<DoubleDouble> = [x.neg(), x.abs(), x.floor(), x.ceil(), x.trunc(), x.round()]
+  answers.extend([x.sqrt(), x.cbrt(), x.powi(3), x.powi(-2), x.ldexp(-1000), x.exp(), x.expm1()])
+  answers.extend([x.ln(), x.log1p(), x.log2(), x.log10(), x.asin(), x.acos(), x.atan()])
+  if not (x.abs() > max_angle) { answers.extend([x.sin(), x.cos(), x.tan()]) }
+  answers
+}
+
+fn answers_for_two(x: DoubleDouble, y: DoubleDouble) -> List<DoubleDouble> {
+  [x.add(y), x.sub(y), x.mul(y), x.div(y), x.pow(y), x.atan2(y)]
+    + [x.add_float(y.high), x.sub_float(y.high), x.mul_float(y.high), x.div_float(y.high)]
+}
+
+// This goes by the gap to the next float on the correction's side, and not by the type's own rule.
+fn has_small_correction(x: DoubleDouble) -> Bool {
+  if x.low == 0.0 { return true }
+  gap = x.high.nextafter(F64.infinity().copysign(x.low)) - x.high
+  x.is_finite() and 2.0 * x.low.abs() <= gap.abs()
+}
+
+fn expect_well_formed(x: DoubleDouble, y: DoubleDouble) {
+  for answer in answers_for_one(x) + answers_for_two(x, y) { expect has_small_correction(answer) }
+  expect x.is_finite() == (x.to_scientific(31).to_float() is not none)
+  expect x.is_finite() == (x.to_fixed(3).to_float() is not none)
+}
+
+test "no numbers cause a panic or an oversized correction" (a: F64, b: F64, c: F64, d: F64) {
+  expect_well_formed(DoubleDouble.from_sum(a, b), DoubleDouble.from_sum(c, d))
+}
+
+test "nor do numbers with awkward bits" (seed: u64) {
+  var rng = random.new(seed)
+  for _ in 0..20 {
+    x = draw_any(edit rng)
+    expect_well_formed(x, draw_any(edit rng))
+  }
+}
+
+test "nor do the extremes, in any pairing" {
+  edges = [number(F64.max_value()), number(5e-324), one.add_float(5e-324), one.sub_float(5e-324)]
+  numbers = edges + edges.map(x => x.neg()) + landmarks.map(number)
+  for x in numbers {
+    for y in numbers + [largest, largest.neg()] { expect_well_formed(x, y) }
+  }
+
+  for y in numbers { expect answers_for_two(largest, y).all(has_small_correction) }
+
+  expect (answers_for_one(largest) + answers_for_one(largest.neg())).all(has_small_correction)
+}
+
+test "NaN never turns into an ordinary number" {
+  expect answers_for_one(nan).all(answer => answer.is_nan())
+  other = number(each(2.0, -1.0, 1e-320, F64.infinity()))
+  expect (answers_for_two(nan, other) + answers_for_two(other, nan)).all(answer => answer.is_nan())
+}
