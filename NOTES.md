@@ -11,3 +11,10 @@
 4. No answer is further from the truth than its operation's documentation says.
 5. A number that I print reads back as the same number.
 6. An overflow or an undefined result never looks like an ordinary number, and never crashes my program.
+
+## Other rules
+- `round`, `to_fixed` and `to_scientific` send a tie away from zero, as F64's `round` and `to_fixed` do.
+- `parse` reads a number that's too small to hold as zero. It refuses "NaN" and "Infinity", but JSON and other formats read those back.
+- `"{x}"` shows an exponent below 1e-6 and from 1e21 up, and prints both zeros as 0. A number that's exactly a float can print hundreds of digits, since fewer would read back with a correction.
+- An infinite angle is reported as too large. A NaN angle gives NaN.
+- `log2` of a power of two is exact, and so is `log10` of a power of ten from 1e-290 up.

@@ -1,2 +1,70 @@
 # doubledouble
-Numbers held as the sum of two floats, which gives about 31 decimal digits.
+Numbers held as the sum of two floats, for when a simulation needs about 31 decimal digits and can't afford numbers of unlimited size. A `DoubleDouble` is a leading float `high` plus a tiny correction `low`. It takes 16 bytes, and has the range of an F64.
+
+Add the package to your project with `stet add DIR local/doubledouble`, where DIR is this folder.
+
+```stet
+import local/doubledouble { DoubleDouble, pi }
+
+fn main() {
+  tenth = DoubleDouble.parse("0.1")
+  Console.print(tenth.mul_float(20.0).sqrt().to_fixed(30))  // 1.414213562373095048801688724210
+  Console.print(tenth.exp().to_scientific(25))  // 1.105170918075647624811708e+0
+  Console.print(DoubleDouble.from_int(Int.max_value()).add(tenth).to_fixed(1))  // 9223372036854775807.1
+
+  // sin, cos and tan fail with AngleTooLarge past 1e15 radians.
+  Console.print(pi.div_float(6.0).sin().to_fixed(30))  // 0.500000000000000000000000000000
+}
+```
+
+Use `parse` for a decimal fraction. `from_float(0.1)` and `x.mul_float(0.1)` take the float's exact value, which is a tenth to only 16 digits. Arithmetic is by methods, and comparisons such as `==` and `<` work as they do on floats.
+
+demo/main.stet follows a chaotic map in floats and in double-doubles. Build it with `stet build demo/main.stet -o tmp/demo`, and run tmp/demo.
+
+## Operations and their errors
+Each bound is on the relative error, against the exact answer for the arguments as they're held. It applies over the whole range shown, as long as the answer doesn't overflow. Answers smaller than about 1e-290 gradually lose their correction to underflow, so every bound allows a further absolute error of 2e-323.
+
+| Operation | Error at most | Range | Time |
+|-|-|-|-|
+| `from_float`, `from_sum`, `from_int`, `from_u64` | exact | all | |
+| `to_int`, `to_u64` | drops the fraction | none if it doesn't fit | |
+| `to_float` | the nearest float | all | |
+| `neg`, `abs`, `floor`, `ceil`, `trunc`, `round`, `ldexp` | exact | all | |
+| `add`, `sub`, `add_float`, `sub_float` | 4e-32 | all finite | 5 ns |
+| `mul`, `mul_float` | 5e-32 | all finite | 4 ns |
+| `div` | 1.5e-31 | divisor isn't 0 | 5 ns |
+| `div_float` | 4e-32 | divisor isn't 0 | |
+| `sqrt` | 4e-32 | x ≥ 0 | 5 ns |
+| `cbrt` | 1e-31 | all finite | 60 ns |
+| `powi(n)` | n × 5e-32, or \|n\| × 2e-31 if n < 0 | all finite | |
+| `exp` | 1e-31 | x ≤ 709.78 | 30 ns |
+| `expm1` | 2e-31 | x ≤ 709.78 | |
+| `ln` | 2e-31 | x > 0 | 80 ns |
+| `log1p` | 2e-31 | x > -1 | |
+| `log2`, `log10` | 3e-31 | x > 0 | |
+| `x.pow(y)` | (1 + \|y ln \|x\|\|) × 3e-31, or as `powi` for a whole y from -1024 to 1024 | x > 0, or y is whole | 160 ns |
+| `sin`, `cos`, `sin_cos` | 2e-31 | \|x\| ≤ 1e15, and fails past that | 70 ns |
+| `tan` | 4e-31 | the same | 80 ns |
+| `atan`, `y.atan2(x)` | 3e-31 | all finite | 80 ns |
+| `asin`, `acos` | 4e-31 | \|x\| ≤ 1 | 110 ns |
+| `parse` | 1e-32 | any number of digits, and fails if it overflows | 600 ns |
+| `to_fixed(places)`, `to_scientific(count)` | correctly rounded | all | 1 µs |
+| `"{x}"`, and JSON | reads back exactly | all | 1.5 µs |
+| `pi`, `half_pi`, `tau`, `e`, `ln_2`, `ln_10` | 1e-32 | | |
+
+There are also `zero`, `one`, `max_angle`, `is_finite` and `is_nan`. Apart from the failures in the table, an overflow or an argument that's out of range gives an infinity or NaN, as it does for an F64.
+
+The times are from bench/main.stet on one Xeon core, where an F64's `exp` or `sin` takes about 10 ns. Products use a fused multiply-add, so they're slower where there's no instruction for it, as in JavaScript and Wasm.
+
+## What's proved, checked and tested
+**Proved,** for calls that return:
+- `sin`, `cos`, `sin_cos` and `tan` report an angle exactly when its size is over 1e15.
+- `parse` accepts exactly the texts that `Str.to_float` does. The value that it reads is only tested.
+
+**Checked on every call:** the correction never exceeds half a unit in the leading float's last place. The type tests this whenever a number is made, and would panic sooner than return one that breaks it.
+
+**Only tested:**
+- Every 64-bit integer converts in and back out unchanged. The tests try random ones of each length, and all those within 4,100 of 2^53, 2^63, 2^64 and some other powers of two.
+- The error bounds. The tests compare each operation with a plain version on big integers, at every table entry, at the ends of the range, and on random numbers with awkward bits. The bounds for arithmetic and `sqrt` also follow from error analyses on paper (see src/pair.stet). Those for `cbrt` and the elementary functions are measured: each is about twice the worst error seen, or more.
+- Printed digits are correctly rounded, and `"{x}"` reads back as x.
+- Zeros, infinities and NaN come out as they do for an F64, and no number causes a panic.
