@@ -100,3 +100,19 @@ pub fn atan(x: Real) -> Real {
 
   sum
 }
+
+// Neither side may be zero.
+pub fn atan2(y: Real, x: Real) -> Real {
+  angle = atan(y.div(x))
+  if x.sign() > 0 { angle } else { angle.add(true_pi.mul(integer(y.sign()))) }
+}
+
+// For a number that's strictly between -1 and 1, as is `acos`.
+pub fn asin(x: Real) -> Real {
+  atan(x.div(root(integer(1).sub(x), 2).mul(root(integer(1).add(x), 2))))
+}
+
+// The tangent of half the arccosine is √((1 - x) / (1 + x)).
+pub fn acos(x: Real) -> Real {
+  atan(root(integer(1).sub(x), 2).div(root(integer(1).add(x), 2))).scaled(1)
+}

@@ -1,16 +1,11 @@
 import doubledouble { DoubleDouble, half_pi, one, pi, zero }
 import random
-import ./functions { atan, root, true_pi }
-import ./real { decimal, error, exact, integer }
+import ./functions { acos, asin, atan, atan2 }
+import ./real { decimal, error, exact }
 import ./samples { draw, draw_any, draw_around, is_like, landmarks, largest, number }
 
 fn expect_angle(y: DoubleDouble, x: DoubleDouble) {
-  var truth = atan(exact(y).div(exact(x)))
-  if x < zero {
-    truth = truth.add(if y < zero { true_pi.neg() } else { true_pi })
-  }
-
-  expect error(y.atan2(x), truth) <= 3e-31
+  expect error(y.atan2(x), atan2(exact(y), exact(x))) <= 3e-31
   expect y.atan2(x).abs() <= pi
 }
 
@@ -37,10 +32,8 @@ test "atan2 keeps its bound at the ends of the range" {
 }
 
 fn expect_arcs(x: DoubleDouble) {
-  // The tangent of half the arccosine is √((1 - x) / (1 + x)).
-  (below, above) = (root(integer(1).sub(exact(x)), 2), root(integer(1).add(exact(x)), 2))
-  expect error(x.acos(), atan(below.div(above)).scaled(1)) <= 4e-31
-  expect error(x.asin(), atan(exact(x).div(below.mul(above)))) <= 4e-31
+  expect error(x.acos(), acos(exact(x))) <= 4e-31
+  expect error(x.asin(), asin(exact(x))) <= 4e-31
 }
 
 test "asin and acos keep their bounds, even beside 1 and -1" (seed: u64) {
