@@ -50,7 +50,7 @@ pub inline fn DoubleDouble.is_finite(self) -> Bool { @high.is_finite() }
 pub inline fn DoubleDouble.is_nan(self) -> Bool { @high.is_nan() }
 
 // Exact.
-pub inline fn DoubleDouble.neg(self) -> DoubleDouble { DoubleDouble { high: -@high, low: -@low } }
+pub inline fn DoubleDouble.neg(self) -> DoubleDouble { from_pair(@pair().neg()) }
 
 // Exact.
 pub inline fn DoubleDouble.abs(self) -> DoubleDouble {
@@ -65,9 +65,12 @@ inline fn DoubleDouble.has_minus_sign(self) -> Bool { F64(1).copysign(@high) < 0
 
 inline fn DoubleDouble.pair(self) -> Pair { Pair { high: @high, low: @low } }
 
-// Takes a normalized pair, or one that has overflowed.
+// Takes a normalized pair, or one that has overflowed. Every step ends with a sum that normalizes,
+// but the prover can't follow a rounding that's exact, so that's tested here. A slip would give
+// NaN, which no caller takes for an answer, and which doesn't end the caller's program.
 inline fn from_pair(pair: Pair) -> DoubleDouble {
   if not pair.high.is_finite() { return DoubleDouble.from_float(pair.high) }
+  if pair.high + pair.low != pair.high { return DoubleDouble.from_float(F64.nan()) }
   DoubleDouble { high: pair.high, low: pair.low }
 }
 

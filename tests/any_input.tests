@@ -1,5 +1,5 @@
 // Every operation, on numbers that nobody would mean to give it.
-import doubledouble { DoubleDouble, max_angle, one }
+import doubledouble { DoubleDouble, max_angle, one, zero }
 import random
 import ./samples { draw_any, landmarks, largest, nan, number }
 
@@ -23,7 +23,20 @@ fn has_small_correction(x: DoubleDouble) -> Bool {
   x.is_finite() and 2.0 * x.low.abs() <= gap.abs()
 }
 
+// An answer whose correction came out too large is turned into NaN, so each NaN needs a reason.
+fn expect_nan_only_if_undefined(x: DoubleDouble, y: DoubleDouble) {
+  var undefined = List<Text>()
+  if x < zero { undefined.extend(["sqrt", "ln", "log2", "log10"]) }
+  if x < one.neg() { undefined.push("log1p") }
+  if x.abs() > one { undefined.extend(["asin", "acos"]) }
+  if x == zero and y == zero { undefined.extend(["div", "div_float"]) }
+  if x < zero and y.floor() != y { undefined.push("pow") }
+  answers = answers_for_one(x) + answers_for_two(x, y)
+  expect answers.count(answer => answer.is_nan()) == undefined.size
+}
+
 fn expect_well_formed(x: DoubleDouble, y: DoubleDouble) {
+  if x.is_finite() and y.is_finite() { expect_nan_only_if_undefined(x, y) }
   for answer in answers_for_one(x) + answers_for_two(x, y) { expect has_small_correction(answer) }
   expect x.is_finite() == (x.to_scientific(31).to_float() is not none)
   expect x.is_finite() == (x.to_fixed(3).to_float() is not none)
@@ -48,7 +61,10 @@ test "nor do the extremes, in any pairing" {
     for y in numbers + [largest, largest.neg()] { expect_well_formed(x, y) }
   }
 
-  for y in numbers { expect answers_for_two(largest, y).all(has_small_correction) }
+  for y in numbers {
+    expect answers_for_two(largest, y).all(has_small_correction)
+    if y.is_finite() { expect_nan_only_if_undefined(largest, y) }
+  }
 
   expect (answers_for_one(largest) + answers_for_one(largest.neg())).all(has_small_correction)
 }
