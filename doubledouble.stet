@@ -18,14 +18,22 @@ import big { Integer }
 import ./src/constants { fraction, inverse_factorial, nearest, pieces }
 import ./src/pair { Pair, fast_two_sum, nearest_whole, polynomial, two_product, two_sum }
 import ./src/ratio { Ratio }
+import ./src/whole_floats { two_to_53, two_to_64 }
 
 // The number high + low, where `high` is the leading float and `low` is its correction.
 //
 // Adding the correction to the leading float doesn't change it, which means that the correction is
 // at most half a unit in its last place. So each number has just one form, and comparing the fields
 // in order compares the numbers. An infinity or a NaN is in `high`, and has no correction.
+//
+// `is_rounded_whole` allows no further numbers. It's the same rule in integers, which is the form
+// that can be proved of a converted Int or u64.
 pub type DoubleDouble { pub readonly high: F64, pub readonly low: F64 }
-  where if high.is_finite() { high + low == high } else { low == 0.0 }
+  where if high.is_finite() {
+    high + low == high or whole_floats.is_rounded_whole(high, low)
+  } else {
+    low == 0.0
+  }
 
 DoubleDouble is Ordered
 

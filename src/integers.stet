@@ -2,21 +2,18 @@
 
 part of doubledouble
 
-const two_to_32 = 4_294_967_296.0
-const two_to_64 = two_to_32 * two_to_32
-
 // Exact for every Int.
 pub fn DoubleDouble.from_int(n: Int) -> DoubleDouble {
-  tested claim result.to_int() == n
+  claim result.to_int() == n
 
-  from_halves(n >> 32, u32.wrap(n))
+  from_size(u64(i128(n).abs()), n < 0)
 }
 
 // Exact for every u64.
 pub fn DoubleDouble.from_u64(n: u64) -> DoubleDouble {
-  tested claim result.to_u64() == n
+  claim result.to_u64() == n
 
-  from_halves(Int(n >> 32), u32.wrap(n))
+  from_size(n, false)
 }
 
 // Drops the fraction, as F64.to_int does. Returns none for NaN, or if the rest doesn't fit.
@@ -57,14 +54,37 @@ fn round_half_up(x: DoubleDouble) -> DoubleDouble {
   DoubleDouble.from_float(if is_just_under_half { high - 1.0 } else { high })
 }
 
-// Returns upper * 2^32 + lower. Each half fits in a float, so nothing is rounded.
-fn from_halves(upper: Int, lower: u32) -> DoubleDouble {
-  from_pair(fast_two_sum(F64(upper) * two_to_32, F64(lower)))
+// The leading float is the nearest one, and the correction is the small integer that it leaves.
+fn from_size(size: u64, is_negative: Bool) -> DoubleDouble {
+  claim result.whole_part() == if is_negative { -i128(size) } else { i128(size) }
+
+  if size < two_to_53 {
+    return DoubleDouble.from_float(F64(if is_negative { -Int(size) } else { Int(size) }))
+  }
+
+  bits = whole_floats.nearest_to(size)
+  rest = Int(size - whole_floats.value_of(bits))
+  high = if is_negative { -F64.from_bits(bits) } else { F64.from_bits(bits) }
+  low = F64(if is_negative { -rest } else { rest })
+  prove rest.abs() <= 1024
+  prove high.abs().bits() == bits
+  prove (high < 0.0) == is_negative
+  prove low.abs() <= 2048.0
+  prove Int(low) == if is_negative { -rest } else { rest }
+  prove whole_floats.is_rounded_whole(high, low)
+  DoubleDouble { high, low }
 }
 
 // Returns none if the number is past every 64-bit integer. The parts are added as i128s, because
 // the leading float of the largest Int or u64 is itself one too large for that type.
 fn DoubleDouble.whole_part(self) -> i128? {
-  whole = @trunc()
-  if whole.high.abs() <= two_to_64 { i128(whole.high) + i128(whole.low) } else { none }
+  leading = try whole_floats.truncated(@high)
+  prove @high.abs() <= two_to_64
+  prove @low.abs() <= 4096.0 by { cases @high + @low == @high }
+  sum = leading + Int(@low)
+
+  // A fraction in the correction matters if it takes a whole leading float toward zero.
+  is_just_short =
+    F64(Int(@low)) != @low and @high.floor() == @high and (@low < 0.0) != (@high < 0.0)
+  if not is_just_short { sum } else if @high < 0.0 { sum + 1 } else { sum - 1 }
 }

@@ -7,11 +7,13 @@ fn expect_unchanged(n: i128) {
   if Int.of(n) is some(signed) {
     x = DoubleDouble.from_int(signed)
     expect integer(n).is_exactly(x) and x.to_int() == signed and x.to_u64() == u64.of(n)
+    expect x.to_float() == F64(signed)
   }
 
   if u64.of(n) is some(unsigned) {
     x = DoubleDouble.from_u64(unsigned)
     expect integer(n).is_exactly(x) and x.to_u64() == unsigned and x.to_int() == Int.of(n)
+    expect x.to_float() == F64(unsigned)
   }
 }
 
@@ -57,6 +59,10 @@ fn expect_rounded(x: DoubleDouble) {
   expect value.neg().floor().neg().is_exactly(x.ceil())
   expect value.abs().floor().mul(sign).is_exactly(x.trunc())
   expect value.abs().add(float(0.5)).floor().mul(sign).is_exactly(x.round())
+
+  whole = value.abs().floor().mul(sign).floor().whole
+  expect x.to_int() == whole.to_int()
+  expect x.to_u64() == if whole.negative { none } else { whole.magnitude.to_u64() }
 }
 
 test "rounding to a whole number is exact" (seed: u64) {
