@@ -1,8 +1,31 @@
 // What can only be tested from inside the module. The tests in tests/ see just what a user does.
+import random
+import ./tests/functions
+import ./tests/real { error, exact }
+import ./tests/search { with_large_correction }
 
 test "a pair whose correction is too large gives NaN, and doesn't panic" {
   half_unit = F64.epsilon() / 2.0
   expect from_pair(Pair { high: 1.0, low: half_unit }).low == half_unit
   expect from_pair(Pair { high: 1.0, low: each(half_unit.nextafter(1.0), -half_unit, F64.nan()) })
     .is_nan()
+}
+
+// The proofs show that no argument gives a series more than its reach, and these tests show that
+// it's still accurate there.
+
+// Returns numbers of both signs, in the last hundredth of the way out to `reach`.
+fn out_at(reach: F64) -> List<DoubleDouble> {
+  var rng = random.new(1)
+  List.filled_by(200, i => {
+    size = reach * (1.0 - F64(i / 2) / 10_000.0)
+    with_large_correction(edit rng, if i % 2 == 0 { size } else { -size })
+  })
+}
+
+test "the exponential's series is accurate at its reach" {
+  for r in out_at(exp_reach) {
+    expect error(from_pair(expm1_near_zero(r.pair()).normalized()), functions.expm1(exact(r)))
+      <= 3e-32
+  }
 }

@@ -6,6 +6,11 @@
 // Stands for high + low. It's *normalized* if high is the float nearest to that sum.
 pub data Pair { high: F64, low: F64 }
 
+// Whether a pair is at most `reach` in size, give or take a correction that's far smaller.
+pub spec fn is_within(x: Pair, reach: F64) -> Bool {
+  x.high.abs() <= reach and x.low.abs() <= reach * 1e-13
+}
+
 // Returns a + b exactly, normalized (Knuth).
 pub inline fn two_sum(a: F64, b: F64) -> Pair {
   high = a + b
