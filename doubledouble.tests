@@ -29,3 +29,12 @@ test "the exponential's series is accurate at its reach" {
       <= 3e-32
   }
 }
+
+test "the series for logarithms and arctangents is accurate at its reach" {
+  for t in out_at(odd_reach.sqrt()) {
+    square = t.mul(t).pair()
+    atanh = functions.log1p(exact(t)).sub(functions.log1p(exact(t).neg())).scaled(-1)
+    expect error(from_pair(odd_sum(t.pair(), square)), atanh) <= 3e-32
+    expect error(from_pair(odd_sum(t.pair(), square.neg())), functions.atan(exact(t))) <= 3e-32
+  }
+}

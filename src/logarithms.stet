@@ -22,8 +22,10 @@ const step_logarithms: List<Pair> = List.filled_by(
   i => nearest(constants.ln(ln_steps + first_ln_step + i, ln_steps)),
 )
 
-// The series for (atanh(t) - t) / t^3, in powers of t^2.
+// The series for (atanh(t) - t) / t^3 in powers of t^2, and the size of t^2 that it has enough
+// terms for.
 const odd_series: List<Pair> = [3, 5, 7, 9, 11, 13].map(n => nearest(fraction(1, n)))
+const odd_reach = 1.53e-5
 
 // Up to this size, multiplying out a whole exponent loses about as little as a logarithm would.
 const max_multiplied_exponent = 1024.0
@@ -32,7 +34,7 @@ const max_multiplied_exponent = 1024.0
 // and a negative number gives NaN.
 pub fn DoubleDouble.ln(self) -> DoubleDouble {
   if not @has_logarithm() { return DoubleDouble.from_float(@high.ln()) }
-  (doublings, rest) = split_logarithm(@pair())
+  (doublings, rest) = split_logarithm(self)
   from_pair(ln_2.pair().mul_float(doublings).add(rest))
 }
 
@@ -40,14 +42,14 @@ pub fn DoubleDouble.ln(self) -> DoubleDouble {
 // most 2e-31, for x above -1.
 pub fn DoubleDouble.log1p(self) -> DoubleDouble {
   if @high == 0.0 { return self }
-  if least_ln_offset <= @high <= most_ln_offset { return from_pair(ln_near_one(@pair())) }
+  if is_in_ln_table(@pair()) { return from_pair(ln_near_one(@pair())) }
   @add_float(1.0).ln()
 }
 
 // Relative error at most 3e-31, for numbers above zero. A power of two gives its exponent exactly.
 pub fn DoubleDouble.log2(self) -> DoubleDouble {
   if not @has_logarithm() { return @ln() }
-  (doublings, rest) = split_logarithm(@pair())
+  (doublings, rest) = split_logarithm(self)
   from_pair(rest.mul(log2_e).add_float(doublings))
 }
 
@@ -58,7 +60,7 @@ pub fn DoubleDouble.log10(self) -> DoubleDouble {
   log = from_pair(@ln().pair().mul(log10_e))
 
   // Without this, the floor of log10(1000) could be 2.
-  is_nearly_whole = log.high >= -290.0 and log.high == log.high.floor()
+  is_nearly_whole = -290.0 <= log.high <= 308.0 and log.high == log.high.floor()
   if is_nearly_whole and nearest_to_decimal(Integer.from_int(1), Int(log.high)) == some(self) {
     return DoubleDouble.from_float(log.high)
   }
@@ -84,23 +86,67 @@ pub fn DoubleDouble.pow(self, y: DoubleDouble) -> DoubleDouble {
 inline fn DoubleDouble.has_logarithm(self) -> Bool { 0.0 < @high <= F64.max_value() }
 
 // Returns a whole k and a small r, such that ln(x) = k ln(2) + r.
-inline fn split_logarithm(x: Pair) -> (F64, Pair) {
-  (mantissa, exponent) = x.high.frexp()
-  doublings = if mantissa < 1.0 + least_ln_offset { exponent - 1 } else { exponent }
-  offset = fast_two_sum(x.high.ldexp(-doublings) - 1.0, x.low.ldexp(-doublings))
+inline fn split_logarithm(x: DoubleDouble) -> (F64, Pair) {
+  proved require x.has_logarithm()
+
+  (doublings, offset) = without_doublings(x)
   (F64(doublings), ln_near_one(offset))
 }
 
-// Returns ln(1 + offset), for an offset that the table covers. With c as the nearest entry, that's
-// ln(c) + 2 atanh(s / 2), where s is the distance from c divided by the mean of c and 1 + offset.
-inline fn ln_near_one(offset: Pair) -> Pair {
-  j = nearest_whole(offset.high * ln_steps)
-  distance = fast_two_sum(offset.high - j / ln_steps, offset.low)
-  s = distance.div(distance.times_power(0.5).add_float(1.0 + j / ln_steps))
-  step_logarithms[Int(j) - first_ln_step].add(odd_sum(s, s.mul(s).times_power(0.25)))
+// Returns a whole k and an offset, such that x = 2^k (1 + offset). The offset isn't normalized.
+inline fn without_doublings(x: DoubleDouble) -> (Int, Pair) {
+  proved require x.has_logarithm()
+
+  claim is_in_ln_table(result.1)
+
+  // The prover can't follow ldexp.
+  tested claim result.1.low.abs() <= F64.epsilon() / 2.0
+
+  (mantissa, exponent) = x.high.frexp()
+  prove 0.5 <= mantissa < 1.0
+  (doublings, near_one) = if mantissa < 1.0 + least_ln_offset {
+    (exponent - 1, 2.0 * mantissa)
+  } else {
+    (exponent, mantissa)
+  }
+
+  (doublings, Pair { high: near_one - 1.0, low: x.low.ldexp(-doublings) })
 }
 
-// Returns t (1 + w/3 + w^2/5 + …), for a w up to 2^-16 in size.
+inline fn is_in_ln_table(offset: Pair) -> Bool { least_ln_offset <= offset.high <= most_ln_offset }
+
+// Returns ln(1 + offset).
+inline fn ln_near_one(offset: Pair) -> Pair {
+  proved require is_in_ln_table(offset)
+
+  split = split_ln_offset(offset)
+  step_logarithms[split.step].add(odd_sum(split.t, split.w))
+}
+
+// Stands for a table's entry at `step`, plus odd_sum(t, w).
+data OddSplit { step: Int, t: Pair, w: Pair }
+
+// With c as the nearest entry, ln(1 + offset) is ln(c) + 2 atanh(s / 2), where s is the distance
+// from c divided by the mean of c and 1 + offset.
+inline fn split_ln_offset(offset: Pair) -> OddSplit {
+  proved require is_in_ln_table(offset)
+
+  claim 0 <= result.step < step_logarithms.size
+  claim if offset.low.abs() <= F64.epsilon() / 2.0 { is_within(result.w, odd_reach) }
+
+  j = (offset.high * ln_steps).round_half_even()
+  distance = fast_two_sum(offset.high - j / ln_steps, offset.low)
+  mean = distance.times_power(0.5).add_float(1.0 + j / ln_steps)
+  s = distance.div(mean)
+  spec is_scaled = offset.low.abs() <= F64.epsilon() / 2.0
+  prove -75.0 <= j <= 106.0
+  prove if is_scaled { is_within(distance, 0.001954) }
+  prove if is_scaled { 0.7 <= mean.high <= 1.5 and mean.low.abs() <= 1e-14 }
+  prove if is_scaled { is_within(s, 0.0028) }
+  OddSplit { step: Int(j) - first_ln_step, t: s, w: s.mul(s).times_power(0.25) }
+}
+
+// Returns t (1 + w/3 + w^2/5 + …), for a w up to `odd_reach` in size.
 inline fn odd_sum(t: Pair, w: Pair) -> Pair {
   polynomial(w, odd_series, 3).mul_add(t.mul(w), t).normalized()
 }
