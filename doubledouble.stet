@@ -12,7 +12,7 @@ pub module
 
 part src/arithmetic, src/integers, src/reading, src/printing
 part src/roots, src/exponentials, src/logarithms, src/trigonometry
-part src/inverse_trigonometry
+part src/inverse_trigonometry, proofs/slopes
 
 import big { Integer }
 import ./src/constants { fraction, inverse_factorial, nearest, pieces }
