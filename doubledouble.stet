@@ -16,7 +16,7 @@ part src/inverse_trigonometry, proofs/slopes
 
 import big { Integer }
 import ./src/constants { fraction, inverse_factorial, nearest, pieces }
-import ./src/pair { Pair, fast_two_sum, is_within, nearest_whole, polynomial, two_product, two_sum }
+import ./src/pair { Pair, fast_two_sum, is_within, polynomial, two_product, two_sum }
 import ./src/ratio { Ratio }
 import ./src/whole_floats { two_to_53, two_to_64 }
 

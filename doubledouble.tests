@@ -38,3 +38,32 @@ test "the series for logarithms and arctangents is accurate at its reach" {
     expect error(from_pair(odd_sum(t.pair(), square.neg())), functions.atan(exact(t))) <= 3e-32
   }
 }
+
+test "the series for sines and cosines are accurate at their reach" {
+  for r in out_at(wave_reach) {
+    (sine, cosine_minus_one) = waves_near_zero(r.pair())
+    expect error(from_pair(sine.normalized()), functions.sin(exact(r))) <= 3e-32
+    expect error(from_pair(cosine_minus_one.add_float(1.0)), functions.cos(exact(r))) <= 1e-32
+  }
+}
+
+// Pair.mul_add relies on this, when it adds a series' share to an entry.
+test "a table's entry is zero, or is larger than all that a series adds to it" {
+  for step in step_powers {
+    share = step.power.high * F64(exp_reach).expm1()
+    expect step.minus_one.high == 0.0 or step.minus_one.high.abs() > share
+  }
+
+  for waves in step_waves {
+    expect waves.all(wave => wave.high == 0.0 or wave.high.abs() > 1.01 * wave_reach)
+  }
+}
+
+// Arguments seldom or never get to the last entries, so the other tests don't try them.
+test "each sine and cosine in the table is right" {
+  for i, waves in step_waves {
+    angle = exact(DoubleDouble.from_float(F64(i - last_angle_step) / angle_steps))
+    expect error(from_pair(waves[0]), functions.sin(angle)) <= 1e-32
+    expect error(from_pair(waves[1]), functions.cos(angle)) <= 1e-32
+  }
+}

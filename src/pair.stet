@@ -126,10 +126,3 @@ pub inline fn polynomial(x: Pair, coefficients: [Pair], rough_from: Size) -> Pai
   for i in reverse 0..rough_from { sum = sum.mul_add(x, coefficients[i]) }
   sum
 }
-
-// Returns the whole number that's nearest to x, for x up to 2^51 in size. The sum has no bits left
-// for a fraction.
-pub inline fn nearest_whole(x: F64) -> F64 {
-  shift = F64(3 << 51)
-  (x + shift) - shift
-}

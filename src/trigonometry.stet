@@ -24,10 +24,10 @@ pub AngleTooLarge is Shown {
 const quarter_turn: Ratio = constants.half_pi()
 const quarter_turn_pieces: [F64; 4] = pieces<4>(quarter_turn)
 
-// The table has angles of j / 128 radians. It reaches past π/4, because the count of quarter turns
-// is found with floats, and near max_angle can be 0.65 of one from the truth.
+// The table has angles of j / 128 radians. It reaches well past π/4, because the count of quarter
+// turns is found with floats. Near max_angle that can leave about 1.03, and what's proved is 1.25.
 const angle_steps = 128
-const last_angle_step = 136
+const last_angle_step = 160
 
 // The sine and cosine of each step.
 const step_waves: List<[Pair; 2]> = List.filled_by(2 * last_angle_step + 1, i => {
@@ -35,9 +35,11 @@ const step_waves: List<[Pair; 2]> = List.filled_by(2 * last_angle_step + 1, i =>
   [nearest(constants.sin(j, angle_steps)), nearest(constants.cos(j, angle_steps))]
 })
 
-// The series for (r - sin(r)) / r^3 and (1 - cos(r)) / r^2, in powers of -r^2.
+// The series for (r - sin(r)) / r^3 and (1 - cos(r)) / r^2, in powers of -r^2, and the size of r
+// that they have enough terms for.
 const sin_series: List<Pair> = [3, 5, 7, 9, 11].map(n => nearest(inverse_factorial(n)))
 const cos_series: List<Pair> = [2, 4, 6, 8, 10].map(n => nearest(inverse_factorial(n)))
+const wave_reach = 0.003907
 
 // Whether high + low is over 1e15 in size, said without the code's order or its constant.
 spec fn is_past_limit(high: F64, low: F64) -> Bool {
@@ -79,47 +81,88 @@ pub fn DoubleDouble.tan(self) -> DoubleDouble fails AngleTooLarge {
   sine.div(cosine)
 }
 
+// A position in `step_waves`.
+type AngleStep = Int where 0 <= it <= 2 * last_angle_step
+
 // Stands for `quarters` quarter turns, plus the table's angle at `step`, plus a remainder r.
-data Angle { quarters: Int, step: Int, sin_r: Pair, cos_r_minus_one: Pair }
+data Angle { quarters: u8, step: AngleStep, sin_r: Pair, cos_r_minus_one: Pair }
 
 inline fn split_angle(angle: DoubleDouble) -> Angle fails AngleTooLarge {
+  proved require not angle.is_nan()
+
   if angle > max_angle or angle < max_angle.neg() { fail AngleTooLarge { angle } }
-  quarters = nearest_whole(angle.high * (1.0 / quarter_turn_pieces[0]))
-  rest = without_quarter_turns(angle, quarters)
-  j = nearest_whole(rest.high * angle_steps)
-  r = fast_two_sum(rest.high - j / angle_steps, rest.low)
-  w = r.mul(r).neg()
-  Angle {
-    quarters: Int(quarters),
-    step: Int(j) + last_angle_step,
-    sin_r: polynomial(w, sin_series, 2).mul_add(r.mul(w), r),
-    cos_r_minus_one: polynomial(w, cos_series, 2).mul(w),
+  (quarters, rest) = without_quarter_turns(angle)
+
+  // The rest can be off by quarters * 2^-210, which matters for an angle such as `pi` itself.
+  (step, r) = if rest.high.abs() >= quarters.abs() * 1e-30 {
+    without_angle_steps(rest)
+  } else {
+    (last_angle_step, exactly_without(angle, quarters))
   }
+
+  (sin_r, cos_r_minus_one) = waves_near_zero(r)
+  Angle { quarters: u8(Int(quarters) & 3), step, sin_r, cos_r_minus_one }
 }
 
-// Returns angle - count * π/2, with a small relative error however much cancels.
-inline fn without_quarter_turns(angle: DoubleDouble, count: F64) -> Pair {
+// Returns a whole count, and angle - count * π/2.
+inline fn without_quarter_turns(angle: DoubleDouble) -> (F64, Pair) {
+  proved require angle.high.abs() <= max_angle.high
+
+  claim result.0.abs() <= 7e14
+  claim is_within(result.1, 1.25)
+
+  count = (angle.high * (1.0 / quarter_turn_pieces[0])).round()
+
   // The first piece cancels exactly.
-  rest = two_sum(count.mul_add(-quarter_turn_pieces[0], angle.high), angle.low)
-    .sub(two_product(count, quarter_turn_pieces[1]))
-    .sub(two_product(count, quarter_turn_pieces[2]).add_float(count * quarter_turn_pieces[3]))
-
-  // That can be off by count * 2^-210, which matters for an angle such as `pi` itself.
-  if rest.high.abs() >= count.abs() * 1e-30 { rest } else { exactly_without(angle, count) }
+  leading = count.mul_add(-quarter_turn_pieces[0], angle.high)
+  prove angle.low.abs() <= 0.112
+  prove count.abs() <= 6.37e14
+  prove leading.abs() <= 1.09
+  first = two_sum(leading, angle.low)
+  prove is_within(first, 1.203)
+  second = first.sub(two_product(count, quarter_turn_pieces[1]))
+  prove is_within(second, 1.245)
+  tail = two_product(count, quarter_turn_pieces[2]).add_float(count * quarter_turn_pieces[3])
+  prove tail.high.abs() <= 1e-17 and tail.low.abs() <= 1e-17
+  proof tail_changes_little(second, tail)
+  (count, second.sub(tail))
 }
 
+proof fn tail_changes_little(rest: Pair, tail: Pair) {
+  require is_within(rest, 1.245), tail.high.abs() <= 1e-17, tail.low.abs() <= 1e-17
+
+  claim is_within(rest.sub(tail), 1.25)
+}
+
+// Returns the table's nearest angle, and the remainder.
+inline fn without_angle_steps(rest: Pair) -> (AngleStep, Pair) {
+  proved require is_within(rest, 1.25)
+
+  claim is_within(result.1, wave_reach)
+
+  j = (rest.high * angle_steps).round_half_even()
+  (Int(j) + last_angle_step, fast_two_sum(rest.high - j / angle_steps, rest.low))
+}
+
+// Returns sin(r) and cos(r) - 1, for an r up to `wave_reach` in size.
+inline fn waves_near_zero(r: Pair) -> (Pair, Pair) {
+  w = r.mul(r).neg()
+  (polynomial(w, sin_series, 2).mul_add(r.mul(w), r), polynomial(w, cos_series, 2).mul(w))
+}
+
+// Only called when the answer is under 1e-15 in size, so the table's nearest angle is zero.
 fn exactly_without(angle: DoubleDouble, count: F64) -> Pair {
   nearest(exact_value(angle).add(quarter_turn.mul(Ratio.from_float(-count))))
 }
 
 // Returns the sine after some more quarter turns, by sin(a + r) = sin(a) cos(r) + cos(a) sin(r).
-inline fn Angle.sin_after(self, more_quarters: Int) -> DoubleDouble {
-  sin_a = sin_of_step(@step, @quarters + more_quarters)
-  cos_a = sin_of_step(@step, @quarters + more_quarters + 1)
+inline fn Angle.sin_after(self, more_quarters: u8) -> DoubleDouble {
+  sin_a = sin_of_step(@step, Int(@quarters) + more_quarters)
+  cos_a = sin_of_step(@step, Int(@quarters) + more_quarters + 1)
   from_pair(cos_a.mul_add(@sin_r, sin_a.mul_add(@cos_r_minus_one, sin_a)).normalized())
 }
 
 // Each quarter turn takes sine to cosine, and each half turn changes the sign.
-inline fn sin_of_step(step: Int, quarters: Int) -> Pair {
+inline fn sin_of_step(step: AngleStep, quarters: Int) -> Pair {
   step_waves[step][quarters & 1].times_power(F64(1 - (quarters & 2)))
 }
