@@ -2,7 +2,7 @@
 import random
 import ./tests/functions
 import ./tests/real { error, exact }
-import ./tests/search { with_large_correction }
+import ./tests/search { draw_hard, with_large_correction }
 
 test "a pair whose correction is too large gives NaN, and doesn't panic" {
   half_unit = F64.epsilon() / 2.0
@@ -65,5 +65,14 @@ test "each sine and cosine in the table is right" {
     angle = exact(DoubleDouble.from_float(F64(i - last_angle_step) / angle_steps))
     expect error(from_pair(waves[0]), functions.sin(angle)) <= 1e-32
     expect error(from_pair(waves[1]), functions.cos(angle)) <= 1e-32
+  }
+}
+
+// This is for the tested claim on `rough_cube_root`. A root just above 1 has the largest step.
+test "a cube root's step is small, on every part of the range" (seed: u64) {
+  var rng = random.new(seed)
+  for _ in 0..500 {
+    (root, step) = rough_cube_root(draw_hard(edit rng, -3, 1))
+    expect step.abs() <= 1.7e-16 * root.abs()
   }
 }

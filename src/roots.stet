@@ -12,13 +12,21 @@ pub inline fn DoubleDouble.sqrt(self) -> DoubleDouble {
 pub fn DoubleDouble.cbrt(self) -> DoubleDouble {
   if not is_ordinary(@high) { return self }
   third = @high.frexp().1 / 3
-  x = @ldexp(-3 * third).pair()
+  (root, step) = rough_cube_root(@ldexp(-3 * third))
 
   // One step of Halley's method triples the digits of the float's root.
+  from_scaled_pair(fast_two_sum(root, step - step * step / root), third)
+}
+
+// Returns a float's cube root, and Newton's step from there, for a number from 1/8 to 4 in size.
+inline fn rough_cube_root(x: DoubleDouble) -> (F64, F64) {
+  // The step is only a float, so cbrt's bound rests on its being this small. That's up to F64.cbrt,
+  // which promises no accuracy, and which the prover can't follow.
+  tested claim if 0.125 <= x.high.abs() <= 4.0 { result.1.abs() <= 1.7e-16 * result.0.abs() }
+
   root = x.high.cbrt()
   square = two_product(root, root)
-  step = x.sub(square.mul_float(root)).high / (3.0 * square.high)
-  from_scaled_pair(fast_two_sum(root, step - step * step / root), third)
+  (root, x.pair().sub(square.mul_float(root)).high / (3.0 * square.high))
 }
 
 // Raises this number to a whole power. Relative error at most n × 5e-32, or |n| × 2e-31 if n is
