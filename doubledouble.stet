@@ -15,9 +15,9 @@ part src/roots, src/exponentials, src/logarithms, src/trigonometry
 part src/inverse_trigonometry, proofs/slopes
 
 import big { Integer }
-import ./src/constants { fraction, inverse_factorial, nearest, pieces }
+import ./src/constants { inverse_factorial, nearest, pieces }
 import ./src/pair { Pair, fast_two_sum, is_within, polynomial, two_product, two_sum }
-import ./src/ratio { Ratio }
+import ./src/ratio { Exponent, Ratio, fraction }
 import ./src/whole_floats { two_to_53, two_to_64 }
 
 // The number high + low, where `high` is the leading float and `low` is its correction.

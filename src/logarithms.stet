@@ -61,7 +61,7 @@ pub fn DoubleDouble.log10(self) -> DoubleDouble {
 
   // Without this, the floor of log10(1000) could be 2.
   is_nearly_whole = -290.0 <= log.high <= 308.0 and log.high == log.high.floor()
-  if is_nearly_whole and nearest_to_decimal(Integer.from_int(1), Int(log.high)) == some(self) {
+  if is_nearly_whole and nearest_to_decimal(Integer.from_int(1), Int(log.high)) == self {
     return DoubleDouble.from_float(log.high)
   }
 

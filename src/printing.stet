@@ -16,7 +16,7 @@ pub DoubleDouble is Shown, FromText {
 
   fn text(self) -> Text {
     if not is_ordinary(@high) { return "{@high}" }
-    (digits, exponent) = digits_that_read_back(@abs())
+    (digits, exponent) = digits_that_read_back(self)
     @sign_text() + in_float_style(digits, exponent)
   }
 
@@ -30,7 +30,7 @@ pub DoubleDouble is Shown, FromText {
 // rounded to the nearest, a tie goes away from zero, and a tiny negative number gives "-0.00".
 pub fn DoubleDouble.to_fixed(self, places: Size) -> Text {
   if not @is_finite() { return "{@high}" }
-  @sign_text() + with_point(rounded_digits(@abs(), -places), places)
+  @sign_text() + with_point(rounded_digits(self, -places), places)
 }
 
 // Writes `count` significant digits and an exponent, as in "-1.250e+1". It rounds as to_fixed does.
@@ -39,15 +39,18 @@ pub fn DoubleDouble.to_scientific(self, count: Size) -> Text {
 
   if not @is_finite() { return "{@high}" }
   if @high == 0.0 { return with_exponent("0".repeat(count), 0) }
-  first_place = place_of_first_digit(@abs())
-  digits = rounded_digits(@abs(), first_place + 1 - count)
+  first_place = place_of_first_digit(self)
+  digits = rounded_digits(self, first_place + 1 - count)
 
   // Rounding up a run of nines makes one digit more.
   @sign_text() + with_exponent(digits[..count], first_place + digits.size - count)
 }
 
-// Returns digits, and the power of ten to multiply them by, for a finite number above zero.
+// Returns digits, and the power of ten to multiply them by, for the size of a number that isn't
+// zero.
 fn digits_that_read_back(x: DoubleDouble) -> (Text, Int) {
+  proved require x.is_finite()
+
   // The numbers that read as x span at most the gap between two corrections. A power of ten that's
   // larger than the gap has at most one multiple there, and any shorter form is that one without
   // its last zeros. So this starts from such a power, and has its answer within three passes.
@@ -56,8 +59,8 @@ fn digits_that_read_back(x: DoubleDouble) -> (Text, Int) {
   value = exact_value(x)
   for exponent in reverse -last_place_with_digits..coarsest + 1 {
     whole = value.in_units_of_ten_to(exponent, :half_even)
-    if nearest_to_decimal(whole, exponent) == some(x) {
-      digits = whole.decimal()
+    if nearest_to_decimal(whole, exponent) == x {
+      digits = whole.magnitude.decimal()
       short = digits.trim_chars("0")
       return (short, exponent + digits.size - short.size)
     }
@@ -66,20 +69,29 @@ fn digits_that_read_back(x: DoubleDouble) -> (Text, Int) {
   panic("a number's exact digits read back as that number")
 }
 
-// Returns the digits of the whole number that's nearest to x / 10^exponent.
+// Returns the digits of the whole number that's nearest to |x| / 10^exponent.
 fn rounded_digits(x: DoubleDouble, exponent: Int) -> Text {
+  proved require x.is_finite()
+
   last = max(exponent, -last_place_with_digits)
-  exact_value(x).in_units_of_ten_to(last, :half_up).decimal() + "0".repeat(last - exponent)
+  exact_value(x).in_units_of_ten_to(last, :half_up).magnitude.decimal()
+    + "0".repeat(last - exponent)
 }
 
-// Returns the n for which 10^n <= x < 10^(n + 1).
+// Returns the n for which 10^n <= |x| < 10^(n + 1).
 fn place_of_first_digit(x: DoubleDouble) -> Int {
+  proved require x.is_finite()
+
   // A float's logarithm can be one too high beside a power of ten, so it's only a start.
-  below = Int(x.high.log10().floor()) - 1
-  below + exact_value(x).in_units_of_ten_to(below, :down).decimal().size - 1
+  below = Int(x.high.abs().log10().floor()) - 1
+  below + exact_value(x).in_units_of_ten_to(below, :down).magnitude.decimal().size - 1
 }
 
-fn exact_value(x: DoubleDouble) -> Ratio { Ratio.from_float(x.high).add(Ratio.from_float(x.low)) }
+fn exact_value(x: DoubleDouble) -> Ratio {
+  proved require x.is_finite()
+
+  Ratio.from_float(x.high).add(Ratio.from_float(x.low))
+}
 
 fn DoubleDouble.sign_text(self) -> Str {
   if @high < 0.0 { "-" } else { "" }

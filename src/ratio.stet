@@ -4,10 +4,18 @@ import big { Integer }
 import ./pair { Pair, fast_two_sum }
 
 // It isn't kept in lowest terms.
-pub data Ratio { numerator: Integer, denominator: Integer }
+pub type Ratio { numerator: Integer, denominator: Integer } where not denominator.is_zero()
+
+// This has room for one place for each digit of the longest text.
+pub type Exponent = Int where -(1 << 50) <= it <= 1 << 50
+pub type Positive = Int where it > 0
+
+pub fn fraction(numerator: Int, denominator: Positive) -> Ratio {
+  Ratio { numerator: Integer.from_int(numerator), denominator: Integer.from_int(denominator) }
+}
 
 // Returns whole * base^exponent.
-pub fn Ratio.from_scaled(whole: Integer, base: Int, exponent: Int) -> Ratio {
+pub fn Ratio.from_scaled(whole: Integer, base: Positive, exponent: Exponent) -> Ratio {
   one = Integer.from_int(1)
   count = exponent.abs()
   power = if base == 2 { one.shl(count) } else { Integer.from_int(base).pow(count) }
@@ -15,10 +23,12 @@ pub fn Ratio.from_scaled(whole: Integer, base: Int, exponent: Int) -> Ratio {
   Ratio { numerator: whole.mul(power), denominator: one }
 }
 
-// Takes a finite float.
 pub fn Ratio.from_float(x: F64) -> Ratio {
-  (fraction, exponent) = x.frexp()
-  Ratio.from_scaled(Integer.from_int(Int(fraction.ldexp(53))), 2, exponent - 53)
+  proved require x.is_finite()
+
+  (mantissa, exponent) = x.frexp()
+  prove mantissa.abs() <= 1.0
+  Ratio.from_scaled(Integer.from_int(Int(mantissa * F64(1 << 53))), 2, exponent - 53)
 }
 
 pub fn Ratio.add(self, other: Ratio) -> Ratio {
@@ -36,24 +46,30 @@ pub fn Ratio.mul(self, other: Ratio) -> Ratio {
 }
 
 pub fn Ratio.reciprocal(self) -> Ratio {
+  require not @numerator.is_zero()
+
   Ratio { numerator: @denominator, denominator: @numerator }
 }
 
 // Returns this divided by 10^exponent, and rounded to a whole number.
-pub fn Ratio.in_units_of_ten_to(self, exponent: Int, rounding: Round) -> Integer {
+pub fn Ratio.in_units_of_ten_to(self, exponent: Exponent, rounding: Round) -> Integer {
   scaled = Ratio.from_scaled(@numerator, 10, -exponent)
   divisor = @denominator.mul(scaled.denominator)
-  scaled.numerator.div_rounded(divisor, rounding) else panic("a denominator is never zero")
+  scaled.numerator.div_rounded(divisor, rounding) else never
 }
 
-// Returns the nearest float, and the float nearest to what that leaves, normalized. Returns none if
-// the first would be infinite.
-pub fn Ratio.nearest_pair(self) -> Pair? {
-  high = try @nearest_float()
-  low = try @add(Ratio.from_float(-high)).nearest_float()
+// Returns the nearest float, and the float nearest to what that leaves, normalized. An overflow
+// gives an infinity.
+pub fn Ratio.nearest_pair(self) -> Pair {
+  high = @nearest_float()
+  if not high.is_finite() { return Pair { high, low: 0.0 } }
+  low = @add(Ratio.from_float(-high)).nearest_float()
 
   // The correction may have rounded up to half a unit, which would tip the largest float over.
   fast_two_sum(high, if (high + low).is_finite() { low } else { low.nextafter(0.0) })
 }
 
-fn Ratio.nearest_float(self) -> F64? { @numerator.divide_to_float(@denominator) }
+pub fn Ratio.nearest_float(self) -> F64 {
+  if @numerator.divide_to_float(@denominator) is some(x) { return x }
+  if @numerator.negative == @denominator.negative { F64.infinity() } else { -F64.infinity() }
+}

@@ -18,7 +18,7 @@ pub fn DoubleDouble.parse(text: Str) -> DoubleDouble fails ParseError {
   rough = text.parse_float()
   if rough == 0.0 { return DoubleDouble.from_float(rough) }
   (digits, exponent) = digits_that_count(text)
-  size = nearest_to_decimal(digits, exponent) else panic("parse_float found that it fits")
+  size = nearest_to_decimal(digits, exponent)
   if rough < 0.0 { size.neg() } else { size }
 }
 
@@ -27,10 +27,10 @@ pub fn DoubleDouble.parse(text: Str) -> DoubleDouble fails ParseError {
 fn digits_that_count(text: Str) -> (Integer, Int) {
   (mantissa, power) = text.cut(if text.has('E') { 'E' } else { 'e' })
   (whole, after_point) = mantissa.trim_prefix("-").trim_prefix("+").cut('.')
-  fraction = after_point else ""
+  places = after_point else ""
   written_exponent = (power else "0").to_int() else panic("the number is within a float's range")
 
-  var digits = "{whole}{fraction}", exponent = written_exponent - fraction.size
+  var digits = "{whole}{places}", exponent = written_exponent - places.size
   if exponent < -last_place_that_counts {
     kept = digits.size + exponent + last_place_that_counts
     has_more = digits.bytes[kept..].any(digit => digit != '0')
@@ -43,7 +43,7 @@ fn digits_that_count(text: Str) -> (Integer, Int) {
   (Integer.parse_decimal(significant) else panic("at most 1,385 digits are left"), exponent)
 }
 
-// Returns the number nearest to digits * 10^exponent, or none if that overflows.
-fn nearest_to_decimal(digits: Integer, exponent: Int) -> DoubleDouble? {
-  from_pair(try Ratio.from_scaled(digits, 10, exponent).nearest_pair())
+// Returns the number nearest to digits * 10^exponent, or an infinity if that overflows.
+fn nearest_to_decimal(digits: Integer, exponent: Exponent) -> DoubleDouble {
+  from_pair(Ratio.from_scaled(digits, 10, exponent).nearest_pair())
 }

@@ -152,6 +152,8 @@ inline fn waves_near_zero(r: Pair) -> (Pair, Pair) {
 
 // Only called when the answer is under 1e-15 in size, so the table's nearest angle is zero.
 fn exactly_without(angle: DoubleDouble, count: F64) -> Pair {
+  proved require angle.is_finite(), count.is_finite()
+
   nearest(exact_value(angle).add(quarter_turn.mul(Ratio.from_float(-count))))
 }
 

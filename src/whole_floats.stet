@@ -32,6 +32,8 @@ pub inline fn nearest_to(n: u64) -> WholeBits {
 // Whether a float from 2^53 to 2^64 is the nearest to itself plus `offset`. The offset has to be
 // under half the gap to the next float on its side, or just half if this is the even one.
 fn is_nearest(bits: WholeBits, offset: i128) -> Bool {
+  require first_whole < bits <= first_whole + (12 << 52), -2048 <= offset <= 2048
+
   neighbor = if offset < 0 { bits - 1 } else { bits + 1 }
   2 * offset.abs() + bits % 2 <= (value_of(neighbor) - value_of(bits)).abs()
 }
