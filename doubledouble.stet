@@ -10,6 +10,10 @@
 
 pub module
 
+// No number or text can crash or hang a caller.
+must not panic
+must terminate
+
 part src/arithmetic, src/integers, src/reading, src/printing
 part src/roots, src/exponentials, src/logarithms, src/trigonometry
 part src/inverse_trigonometry, proofs/slopes

@@ -1,7 +1,7 @@
 // What can only be tested from inside the module. The tests in tests/ see just what a user does.
 import random
 import ./tests/functions
-import ./tests/real { error, exact }
+import ./tests/real { decimal, error, exact, integer }
 import ./tests/search { draw_hard, with_large_correction }
 
 test "a pair whose correction is too large gives NaN, and doesn't panic" {
@@ -74,5 +74,13 @@ test "a cube root's step is small, on every part of the range" (seed: u64) {
   for _ in 0..500 {
     (root, step) = rough_cube_root(draw_hard(edit rng, -3, 1))
     expect step.abs() <= 1.7e-16 * root.abs()
+  }
+}
+
+test "the place of a float's leading bit is exact, for every exponent" {
+  for n in -1074..=1023 {
+    place = place_of_leading_bit(F64(1).ldexp(n))
+    bit = integer(1).scaled(n)
+    expect decimal("1e{place}").compare(bit) <= 0 and bit.compare(decimal("1e{place + 1}")) < 0
   }
 }

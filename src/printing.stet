@@ -43,7 +43,7 @@ pub fn DoubleDouble.to_scientific(self, count: Size) -> Text {
   digits = rounded_digits(self, first_place + 1 - count)
 
   // Rounding up a run of nines makes one digit more.
-  @sign_text() + with_exponent(digits[..count], first_place + digits.size - count)
+  @sign_text() + with_exponent(digits.first_bytes(count), first_place + digits.size - count)
 }
 
 // Returns digits, and the power of ten to multiply them by, for the size of a number that isn't
@@ -55,23 +55,37 @@ fn digits_that_read_back(x: DoubleDouble) -> (Text, Int) {
   // larger than the gap has at most one multiple there, and any shorter form is that one without
   // its last zeros. So this starts from such a power, and has its answer within three passes.
   gap = x.low.abs().nextafter(F64.infinity()) - x.low.abs()
-  coarsest = Int(gap.log10().floor()) + 1
+  coarsest = place_of_leading_bit(gap) + 1
   value = exact_value(x)
   for exponent in reverse -last_place_with_digits..coarsest + 1 {
     whole = value.in_units_of_ten_to(exponent, :half_even)
-    if nearest_to_decimal(whole, exponent) == x {
-      digits = whole.magnitude.decimal()
-      short = digits.trim_chars("0")
-      return (short, exponent + digits.size - short.size)
-    }
+    if nearest_to_decimal(whole, exponent) == x { return without_last_zeros(whole, exponent) }
   }
 
-  panic("a number's exact digits read back as that number")
+  // These are the number's exact digits.
+  without_last_zeros(
+    value.in_units_of_ten_to(-last_place_with_digits, :down),
+    -last_place_with_digits,
+  )
+}
+
+fn without_last_zeros(whole: Integer, exponent: Exponent) -> (Text, Int) {
+  digits = whole.magnitude.decimal()
+  short = digits.trim_chars("0")
+  (short, exponent + digits.size - short.size)
+}
+
+// Returns the largest n for which 10^n is at most the value of a float's leading bit.
+fn place_of_leading_bit(x: F64) -> Int {
+  claim -400 <= result <= 400
+
+  // 0.30103 is close enough to log10(2) for every exponent that a float has.
+  ((x.frexp().1 - 1) * 30_103).floor_div(100_000)
 }
 
 // Returns the digits of the whole number that's nearest to |x| / 10^exponent.
 fn rounded_digits(x: DoubleDouble, exponent: Int) -> Text {
-  proved require x.is_finite()
+  proved require x.is_finite(), exponent <= 1 << 50
 
   last = max(exponent, -last_place_with_digits)
   exact_value(x).in_units_of_ten_to(last, :half_up).magnitude.decimal()
@@ -82,8 +96,8 @@ fn rounded_digits(x: DoubleDouble, exponent: Int) -> Text {
 fn place_of_first_digit(x: DoubleDouble) -> Int {
   proved require x.is_finite()
 
-  // A float's logarithm can be one too high beside a power of ten, so it's only a start.
-  below = Int(x.high.abs().log10().floor()) - 1
+  // The correction can take x just under its leading float's first bit.
+  below = place_of_leading_bit(x.high) - 1
   below + exact_value(x).in_units_of_ten_to(below, :down).magnitude.decimal().size - 1
 }
 
@@ -98,7 +112,7 @@ fn DoubleDouble.sign_text(self) -> Str {
 }
 
 // Writes digits * 10^exponent. Like an F64, it shows an exponent below 1e-6 and from 1e21 up.
-fn in_float_style(digits: Str, exponent: Int) -> Text {
+fn in_float_style(digits: Str, exponent: Exponent) -> Text {
   first_place = exponent + digits.size - 1
   if not (-6 <= first_place < 21) { return with_exponent(digits, first_place) }
   if exponent >= 0 { digits + "0".repeat(exponent) } else { with_point(digits, -exponent) }
@@ -109,8 +123,10 @@ fn with_exponent(digits: Str, first_place: Int) -> Text {
 }
 
 // Puts a point before the last `places` digits, with zeros in front if there are too few.
-fn with_point(digits: Str, places: Size) -> Text {
-  var text = digits.pad_start(places + 1, '0')
-  if places > 0 { text.insert(text.size - places, ".") }
-  text
+fn with_point(digits: Str, places: Int) -> Text {
+  proved require places <= 1 << 56
+
+  if places <= 0 { return digits }
+  padded = digits.pad_start(places + 1, '0')
+  "{padded.first_bytes(padded.size - places)}.{padded.last_bytes(places)}"
 }

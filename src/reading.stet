@@ -17,30 +17,32 @@ pub fn DoubleDouble.parse(text: Str) -> DoubleDouble fails ParseError {
   // This checks the syntax and the range, so what follows never meets a huge power of ten.
   rough = text.parse_float()
   if rough == 0.0 { return DoubleDouble.from_float(rough) }
-  (digits, exponent) = digits_that_count(text)
+
+  // As in from_pair, only a slip could lead to this NaN.
+  (digits, exponent) = digits_that_count(text) else return DoubleDouble.from_float(F64.nan())
   size = nearest_to_decimal(digits, exponent)
   if rough < 0.0 { size.neg() } else { size }
 }
 
-// Returns a whole number and a power of ten, whose product rounds as the text's size does. The text
-// has to be a number whose nearest float is finite and isn't zero.
-fn digits_that_count(text: Str) -> (Integer, Int) {
+// Returns a whole number and a power of ten, whose product rounds as the text's size does. It may
+// return none unless the text is a number whose nearest float is finite and isn't zero.
+fn digits_that_count(text: Str) -> (Integer, Exponent)? {
   (mantissa, power) = text.cut(if text.has('E') { 'E' } else { 'e' })
   (whole, after_point) = mantissa.trim_prefix("-").trim_prefix("+").cut('.')
   places = after_point else ""
-  written_exponent = (power else "0").to_int() else panic("the number is within a float's range")
+  written_exponent = try Exponent.of(try (power else "0").to_int())
 
   var digits = "{whole}{places}", exponent = written_exponent - places.size
   if exponent < -last_place_that_counts {
-    kept = digits.size + exponent + last_place_that_counts
-    has_more = digits.bytes[kept..].any(digit => digit != '0')
-    digits.truncate(kept)
-    digits.push(if has_more { '1' } else { '0' })
+    kept = digits.first_bytes(digits.size + exponent + last_place_that_counts)
+    has_more = digits.bytes[kept.size..].any(digit => digit != '0')
+    digits = "{kept}{if has_more { "1" } else { "0" }}"
     exponent = -last_place_that_counts - 1
   }
 
+  // At most 1,385 digits are left.
   significant = digits[digits.skip(0, "0")..]
-  (Integer.parse_decimal(significant) else panic("at most 1,385 digits are left"), exponent)
+  (try Integer.parse_decimal(significant), exponent)
 }
 
 // Returns the number nearest to digits * 10^exponent, or an infinity if that overflows.

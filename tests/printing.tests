@@ -1,7 +1,7 @@
 import doubledouble { DoubleDouble, one, zero }
 import json { Json }
 import random
-import ./real { decimal, exact }
+import ./real { decimal, error, exact }
 import ./samples { draw, draw_any, infinity, landmarks, largest, nan, number }
 
 fn reprinted(text: Str) -> Text { "{DoubleDouble.parse(text)}" }
@@ -116,4 +116,15 @@ test "JSON is read from a number or a string, and refused if it's neither" {
   expect json.decode<Body>(each(`{"position":0.1}`, `{"position":"0.1"}`)).position == tenth
   expect json.decode<Body>(`{"position":"NaN"}`).position.is_nan()
   expect json.decode<Body>(`{"position":"ten"}`) fails _
+}
+
+// The first digit's place starts from the leading float's exponent, which is furthest out here.
+test "the first digit is in the right place just under each power of two and of ten" {
+  powers = List.filled_by(1900, n => one.ldexp(n - 900))
+    + List.filled_by(560, n => DoubleDouble.parse("1e{n - 270}"))
+  for power in powers {
+    x = power.sub(power.ldexp(-80))
+    text = x.to_scientific(35)
+    expect text[0] != '0' and error(x, decimal(text)) <= 1e-34
+  }
 }

@@ -74,3 +74,39 @@ test "a million digits are read" {
   expect DoubleDouble.parse("25e-{zeros}1") == number(2.5)
   expect DoubleDouble.parse("0.{"3".repeat(1_000_000)}") == one.div_float(3.0)
 }
+
+// Random text is hardly ever a number, so this strings together the pieces of one.
+test "whatever a float can read is read accurately" (seed: u64) {
+  var rng = random.new(seed)
+  runs: List<Text> = [
+    "",
+    "0",
+    "5",
+    "17976931348623158",
+    "24703282292062327",
+    "0".repeat(1100),
+    "9".repeat(400),
+  ]
+  exponents: List<Text> = [
+    "", "e0", "E+308", "e-324", "e-1100", "e1100", "e-1424", "e292", "e-99999999999999999999",
+  ]
+  signs: List<Text> = ["", "-", "+"]
+  points: List<Text> = ["", "."]
+  for _ in 0..20 {
+    var text = ""
+    for pieces in [signs, runs, runs, points, runs, runs, exponents] {
+      text.add(rng.choice(pieces) else "")
+    }
+
+    x = DoubleDouble.parse(text) catch _ {
+      expect text.to_float() is none
+      continue
+    }
+
+    if text.to_float() == 0.0 {
+      expect x == zero
+    } else {
+      expect error(x, decimal(text.lower_ascii())) <= 1e-32
+    }
+  }
+}
