@@ -9,6 +9,9 @@ fn main() {
   xs = timing.inputs(numbers)
   pairs = timing.inputs(List.filled_by(numbers.size - 1, i => (numbers[i], numbers[i + 1])))
   fractions = timing.inputs(numbers.map(x => x.div_float(10.0)))
+  ints = List.filled_by(1024, _ => Int.wrap(rng.next()) >> rng.below(20))
+  integers = timing.inputs(ints)
+  wholes = timing.inputs(ints.map(DoubleDouble.from_int))
   texts = timing.inputs(numbers.map(x => "{x}"))
 
   report = timing.run(timing.Options { time_per_case: 200ms }, (edit bench) => {
@@ -25,6 +28,8 @@ fn main() {
     bench.time("tan", xs, x => x.tan())
     bench.time("atan2", pairs, ((y, x)) => y.atan2(x))
     bench.time("asin", fractions, x => x.asin())
+    bench.time("from_int", integers, n => DoubleDouble.from_int(n))
+    bench.time("to_int", wholes, x => x.to_int())
     bench.time("parse", texts, text => DoubleDouble.parse(text))
     bench.time("print", xs, x => "{x}")
     bench.time("to_scientific", xs, x => x.to_scientific(31))

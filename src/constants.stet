@@ -18,8 +18,8 @@ type Bottom = Int where 1 <= it <= 1000
 pub fn nearest(value: Ratio) -> Pair { value.nearest_pair() }
 
 // Returns floats whose sum is nearly the value. Each is the nearest to what those before it leave.
-pub fn pieces<n>(value: Ratio) -> [F64; n] {
-  var floats = [0.0; n], rest = value
+pub fn pieces(value: Ratio) -> [F64; 4] {
+  var floats = [0.0; 4], rest = value
   for edit piece in floats {
     piece = nearest(rest).high
     if piece.is_finite() { rest = rest.add(Ratio.from_float(-piece)) }

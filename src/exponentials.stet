@@ -10,7 +10,7 @@ pub const e: DoubleDouble = from_pair(nearest(constants.e()))
 pub const ln_2: DoubleDouble = from_pair(nearest(constants.ln(2, 1)))
 
 const steps_per_doubling = 256
-const exp_step: [F64; 3] = pieces<3>(constants.ln(2, 1).mul(fraction(1, steps_per_doubling)))
+const exp_step: [F64; 4] = pieces(constants.ln(2, 1).mul(fraction(1, steps_per_doubling)))
 
 // Past this size, e^x is certain to overflow or to underflow to zero.
 const max_exp_argument = 746.0

@@ -3,14 +3,14 @@
 part of doubledouble
 
 // Exact for every Int.
-pub fn DoubleDouble.from_int(n: Int) -> DoubleDouble {
+pub inline fn DoubleDouble.from_int(n: Int) -> DoubleDouble {
   claim result.to_int() == n
 
   from_size(u64(i128(n).abs()), n < 0)
 }
 
 // Exact for every u64.
-pub fn DoubleDouble.from_u64(n: u64) -> DoubleDouble {
+pub inline fn DoubleDouble.from_u64(n: u64) -> DoubleDouble {
   claim result.to_u64() == n
 
   from_size(n, false)
@@ -54,17 +54,19 @@ fn round_half_up(x: DoubleDouble) -> DoubleDouble {
   DoubleDouble.from_float(if is_just_under_half { high - 1.0 } else { high })
 }
 
+inline fn from_size(size: u64, is_negative: Bool) -> DoubleDouble {
+  if size >= two_to_53 { return from_large_size(size, is_negative) }
+  DoubleDouble.from_float(F64(if is_negative { -Int(size) } else { Int(size) }))
+}
+
 // The leading float is the nearest one, and the correction is the small integer that it leaves.
-fn from_size(size: u64, is_negative: Bool) -> DoubleDouble {
+fn from_large_size(size: u64, is_negative: Bool) -> DoubleDouble {
+  require size >= two_to_53
+
   claim result.whole_part() == if is_negative { -i128(size) } else { i128(size) }
 
-  if size < two_to_53 {
-    return DoubleDouble.from_float(F64(if is_negative { -Int(size) } else { Int(size) }))
-  }
-
-  bits = whole_floats.nearest_to(size)
-  rest = Int(size - whole_floats.value_of(bits))
-  high = if is_negative { -F64.from_bits(bits) } else { F64.from_bits(bits) }
+  (bits, rest) = whole_floats.nearest_to(size)
+  high = F64.from_bits(bits | (u64(is_negative) << 63))
   low = F64(if is_negative { -rest } else { rest })
   prove rest.abs() <= 1024
   prove high.abs().bits() == bits

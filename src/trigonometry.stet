@@ -22,7 +22,7 @@ pub AngleTooLarge is Shown {
 }
 
 const quarter_turn: Ratio = constants.half_pi()
-const quarter_turn_pieces: [F64; 4] = pieces<4>(quarter_turn)
+const quarter_turn_pieces: [F64; 4] = pieces(quarter_turn)
 
 // The table has angles of j / 128 radians. It reaches well past π/4, because the count of quarter
 // turns is found with floats. Near max_angle that can leave about 1.03, and what's proved is 1.25.

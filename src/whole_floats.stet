@@ -16,26 +16,29 @@ pub inline fn value_of(bits: WholeBits) -> i128 {
   i128(bits % (1 << 52) + (1 << 52)) << doublings
 }
 
-// Returns the nearest float, with a tie going to the even one.
-pub inline fn nearest_to(n: u64) -> WholeBits {
+// Returns the nearest float, with a tie going to the even one, and what's left of n.
+pub inline fn nearest_to(n: u64) -> (WholeBits, Int) {
   require n >= two_to_53
 
-  claim F64(two_to_53) <= F64.from_bits(result) <= two_to_64
-  claim is_nearest(result, n - value_of(result))
+  claim F64(two_to_53) <= F64.from_bits(result.0) <= two_to_64
+  claim result.1.abs() <= 1024
+  claim value_of(result.0) + result.1 == n
+  claim is_nearest(result.0, result.1)
 
   dropped = 11 - n.leading_zeros()
-  (kept, unit) = (n >> dropped, u64(1) << dropped)
-  is_rounded_up = 2 * (n - (kept << dropped)) + kept % 2 > unit
-  first_whole + (u64(dropped - 1) << 52) + kept + if is_rounded_up { 1 } else { 0 }
+  kept = n >> dropped
+  rest = Int(n - (kept << dropped))
+  carry = Int(2 * rest + Int(kept % 2) > 1 << dropped)
+  (first_whole + (u64(dropped - 1) << 52) + kept + u64(carry), rest - (carry << dropped))
 }
 
 // Whether a float from 2^53 to 2^64 is the nearest to itself plus `offset`. The offset has to be
 // under half the gap to the next float on its side, or just half if this is the even one.
-fn is_nearest(bits: WholeBits, offset: i128) -> Bool {
+fn is_nearest(bits: WholeBits, offset: Int) -> Bool {
   require first_whole < bits <= first_whole + (12 << 52), -2048 <= offset <= 2048
 
   neighbor = if offset < 0 { bits - 1 } else { bits + 1 }
-  2 * offset.abs() + bits % 2 <= (value_of(neighbor) - value_of(bits)).abs()
+  2 * offset.abs() + Int(bits % 2) <= (value_of(neighbor) - value_of(bits)).abs()
 }
 
 // Whether `high` is the nearest float to the whole number high + low, from 2^53 to 2^64 in size.
