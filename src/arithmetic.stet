@@ -8,12 +8,16 @@ const least_with_full_correction = 1e-280
 
 // Relative error at most 4e-32, however much cancels.
 pub inline fn DoubleDouble.add(self, other: DoubleDouble) -> DoubleDouble {
+  claim if not (@is_finite() and other.is_finite()) { not result.is_finite() }
+
   sum = @pair().add(other.pair())
   if is_ordinary(sum.high) { from_pair(sum) } else { add_at_limits(self, other) }
 }
 
 // Relative error at most 4e-32, however much cancels.
 pub inline fn DoubleDouble.sub(self, other: DoubleDouble) -> DoubleDouble {
+  claim if not (@is_finite() and other.is_finite()) { not result.is_finite() }
+
   difference = @pair().sub(other.pair())
   if is_ordinary(difference.high) {
     from_pair(difference)
@@ -24,12 +28,16 @@ pub inline fn DoubleDouble.sub(self, other: DoubleDouble) -> DoubleDouble {
 
 // Relative error at most 5e-32. The product of two floats is exact, if it's 1e-290 or more in size.
 pub inline fn DoubleDouble.mul(self, other: DoubleDouble) -> DoubleDouble {
+  claim if not (@is_finite() and other.is_finite()) { not result.is_finite() }
+
   product = @pair().mul(other.pair())
   if is_ordinary(product.high) { from_pair(product) } else { mul_at_limits(self, other) }
 }
 
 // Relative error at most 1.5e-31. Dividing by zero gives an infinity, or NaN for 0 / 0.
 pub inline fn DoubleDouble.div(self, other: DoubleDouble) -> DoubleDouble {
+  claim if not @is_finite() or other.is_nan() or other.high == 0.0 { not result.is_finite() }
+
   quotient = @pair().div(other.pair())
   if is_good_quotient(self, quotient) { from_pair(quotient) } else { div_at_limits(self, other) }
 }

@@ -4,6 +4,8 @@ part of doubledouble
 
 // Relative error at most 4e-32. A negative number gives NaN.
 pub inline fn DoubleDouble.sqrt(self) -> DoubleDouble {
+  claim if not (@high >= 0.0) { result.is_nan() }
+
   if least_with_full_correction <= @high <= F64.max_value() { return from_pair(@pair().sqrt()) }
   sqrt_at_limits(self)
 }
