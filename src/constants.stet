@@ -14,6 +14,7 @@ const max_terms = 1000
 type TermNumber = Int where 1 <= it <= max_terms
 type Top = Int where -1000 <= it <= 1000
 type Bottom = Int where 1 <= it <= 1000
+type Squares = Int where 1 <= it <= 2_000_000
 
 pub fn nearest(value: Ratio) -> Pair { value.nearest_pair() }
 
@@ -54,7 +55,7 @@ pub fn cos(p: Top, q: Bottom) -> Ratio { series(1, 1, k => (-p * p, q * q * 2 * 
 
 // Returns atan(p / q), by Euler's series.
 pub fn atan(p: Top, q: Bottom) -> Ratio {
-  square = p * p + q * q
+  square: Squares = p * p + q * q
   series(p * q, square, k => (2 * k * p * p, (2 * k + 1) * square))
 }
 
