@@ -127,3 +127,26 @@ test "a longer search stays under two thirds of each bound" {
   function = each(Function.all)
   expect function.search(each(1, 2, 3, 4, 5, 6), 1500).error <= function.bound * 2.0 / 3.0
 }
+
+// These came from searches of millions of calls. Each argument is a leading float and a correction.
+const worst_seen: List<(Function, F64, F64)> = [
+  (:cbrt, -1.0371450954877972, -1.0625511968875426e-16),
+  (:exp, 0.04738981958271112, 2.6088942268106654e-18),
+  (:expm1, 0.0013543357795681942, -1.0698499607008847e-19),
+  (:ln, 1.0009831986225193, 1.0497921218478973e-19),
+  (:log1p, 0.0004886781076873778, -5.4067393735077393e-20),
+  (:log2, 1.0004920719859525, -7.207846181859158e-18),
+  (:log10, 1.000502540629902, 5.197319838978681e-20),
+  (:sin, 0.003960639158045264, -1.098060125548411e-19),
+  (:cos, 1.5668747483398862, 6.10111917261238e-17),
+  (:tan, 0.003910924989989873, -4.1875603794263557e-19),
+  (:atan, -0.003925789099397548, -1.9115493831939297e-19),
+  (:asin, -0.001953726911018641, -2.156131966015807e-19),
+  (:acos, 0.9650002740658947, -4.960791737960368e-17),
+]
+
+test "the worst arguments that have been seen keep their bounds" {
+  for (function, high, low) in worst_seen {
+    expect function.error_at([DoubleDouble.from_sum(high, low)]) <= function.bound
+  }
+}
