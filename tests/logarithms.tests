@@ -74,6 +74,18 @@ test "powers keep their bound, into overflow and underflow" (seed: u64) {
   }
 }
 
+// Multiplying these out would lose far more than the bound allows.
+test "a whole exponent past 1024 has the bound of any other" (seed: u64) {
+  var rng = random.new(seed)
+  for length in [11, 12, 16, 32, 63, 90] {
+    x = draw(edit rng, -length - 8, -length).add(one)
+    y = draw(edit rng, length - 1, length - 1).round()
+    if y.high.abs() <= 1024.0 { continue }
+    exponent = exact(y).mul(ln(exact(x)))
+    expect error(x.pow(y), exp(exponent)) <= (1.0 + exponent.to_float().abs()) * 3e-31
+  }
+}
+
 test "a small whole power is exact" {
   expect number(2.0).pow(number(10.0)) == number(1024.0)
   expect number(-1.5).pow(number(3.0)) == number(-3.375)

@@ -1,7 +1,7 @@
 import doubledouble { DoubleDouble, one, zero }
 import random
-import ./functions { power, root }
-import ./real { decimal, error, exact }
+import ./functions { exp, ln, power, root }
+import ./real { decimal, error, exact, integer }
 import ./samples { draw, draw_any, infinity, is_like, landmarks, largest, number }
 
 fn expect_roots(x: DoubleDouble) {
@@ -35,6 +35,18 @@ test "whole powers keep their bound, into overflow and underflow" (seed: u64) {
   for (x, n) in [(draw(edit rng, -12, 12), rng.below(120)), (draw_any(edit rng), rng.below(4))] {
     expect error(x.powi(n), power(exact(x), n)) <= F64(n) * 5e-32
     expect error(x.powi(-n), power(exact(x), -n)) <= F64(n) * 2e-31
+  }
+}
+
+// Only a number this near 1 has such a power in range.
+test "whole powers keep their bound for exponents of every length" (seed: u64) {
+  var rng = random.new(seed)
+  for length in 7..=63 by 4 {
+    n = Int((rng.next() | (1 << 63)) >> (64 - length))
+    x = draw(edit rng, -length - 8, -length + 4).add(one)
+    exponent = integer(n).mul(ln(exact(x)))
+    expect error(x.powi(n), exp(exponent)) <= F64(n) * 5e-32
+    expect error(x.powi(-n), exp(exponent.neg())) <= F64(n) * 2e-31
   }
 }
 
