@@ -111,7 +111,7 @@ inline fn without_quarter_turns(angle: DoubleDouble) -> (F64, Pair) {
   claim result.0.abs() <= 7e14
   claim is_within(result.1, 1.25)
 
-  count = (angle.high * (1.0 / quarter_turn_pieces[0])).round()
+  count = nearest_whole(angle.high * (1.0 / quarter_turn_pieces[0]))
 
   // The first piece cancels exactly.
   leading = count.mul_add(-quarter_turn_pieces[0], angle.high)
@@ -126,6 +126,12 @@ inline fn without_quarter_turns(angle: DoubleDouble) -> (F64, Pair) {
   prove tail.high.abs() <= 1e-17 and tail.low.abs() <= 1e-17
   proof tail_changes_little(second, tail)
   (count, second.sub(tail))
+}
+
+// Either way of rounding a tie will do. The first is faster, but the prover can't follow it all the
+// way to the largest angle.
+inline fn nearest_whole(x: F64) -> F64 {
+  if x.abs() <= 1e9 { x.round_half_even() } else { x.round() }
 }
 
 proof fn tail_changes_little(rest: Pair, tail: Pair) {
