@@ -44,16 +44,24 @@ pub inline fn DoubleDouble.div(self, other: DoubleDouble) -> DoubleDouble {
 
 // A faster `add`. Relative error at most 4e-32.
 pub inline fn DoubleDouble.add_float(self, x: F64) -> DoubleDouble {
+  claim if not (@is_finite() and x.is_finite()) { not result.is_finite() }
+
   sum = @pair().add_float(x)
   if is_ordinary(sum.high) { return from_pair(sum) }
   add_at_limits(self, DoubleDouble.from_float(x))
 }
 
 // A faster `sub`. Relative error at most 4e-32.
-pub inline fn DoubleDouble.sub_float(self, x: F64) -> DoubleDouble { @add_float(-x) }
+pub inline fn DoubleDouble.sub_float(self, x: F64) -> DoubleDouble {
+  claim if not (@is_finite() and x.is_finite()) { not result.is_finite() }
+
+  @add_float(-x)
+}
 
 // A faster `mul`. Relative error at most 5e-32.
 pub inline fn DoubleDouble.mul_float(self, x: F64) -> DoubleDouble {
+  claim if not (@is_finite() and x.is_finite()) { not result.is_finite() }
+
   product = @pair().mul_float(x)
   if is_ordinary(product.high) { return from_pair(product) }
   mul_at_limits(self, DoubleDouble.from_float(x))
@@ -61,6 +69,8 @@ pub inline fn DoubleDouble.mul_float(self, x: F64) -> DoubleDouble {
 
 // A faster `div`. Relative error at most 4e-32.
 pub inline fn DoubleDouble.div_float(self, x: F64) -> DoubleDouble {
+  claim if not @is_finite() or x.is_nan() or x == 0.0 { not result.is_finite() }
+
   quotient = @pair().div_float(x)
   if is_good_quotient(self, quotient) { return from_pair(quotient) }
   div_at_limits(self, DoubleDouble.from_float(x))
