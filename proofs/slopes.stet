@@ -19,11 +19,7 @@ proof fn along_is_large(y: Pair, x: Pair, slope: F64, c: F64) {
   spec along = x.add(y.mul_float(c))
   claim 0.999999 * x.high <= along.high <= 4e45 and along.low.abs() <= 1e32
   spec part = y.mul_float(c)
-  prove 0.0 <= y.high <= 1.5e45
-  prove 0.0 <= y.high * c <= 1.55e45
   prove two_product(y.high, c).low.abs() <= 1e30
-  prove (y.low * c).abs() <= 2e30
-  prove y.low.mul_add(c, two_product(y.high, c).low).abs() <= 4e30
   prove -1e31 <= part.high
   prove part.high <= 1.6e45
   prove part.low.abs() <= 1e31

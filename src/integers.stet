@@ -82,7 +82,7 @@ fn from_large_size(size: u64, is_negative: Bool) -> DoubleDouble {
 fn DoubleDouble.whole_part(self) -> i128? {
   leading = try whole_floats.truncated(@high)
   prove @high.abs() <= two_to_64
-  prove @low.abs() <= 4096.0 by { cases @high + @low == @high }
+  prove @low.abs() <= 4096.0
   sum = leading + Int(@low)
 
   // A fraction in the correction matters if it takes a whole leading float toward zero.

@@ -88,7 +88,8 @@ inline fn split_slope(y: Pair, x: Pair, slope: F64) -> OddSplit {
   c = j / slope_steps
   (across, along) = (y.sub(x.mul_float(c)), x.add(y.mul_float(c)))
   t = across.div(along)
-  prove 0.0 <= c <= 1.0
+
+  // The nearest slope is half a step away at most, and t is hardly larger than that.
   prove (slope - c).abs() <= 0.0039063
   prove if are_scaled(y, x, slope) { is_within(t.mul(t).neg(), odd_reach) } by {
     across_is_small(y, x, slope, c)
