@@ -57,14 +57,26 @@ There are also `zero`, `one`, `max_angle`, `is_finite` and `is_nan`. Apart from 
 The times are from bench/main.stet on one Xeon core, where an F64's `exp` or `sin` takes about 10 ns. Products use a fused multiply-add, so they're slower where there's no instruction for it, as in JavaScript and Wasm.
 
 ## What's proved, checked and tested
-**Proved,** for calls that return:
+**Proved,** assuming the claims of Stet's `std` and `big`:
+- Every 64-bit integer, signed or unsigned, converts in and back out unchanged. The proof reads a float of 2^53 or more by its bits. That those bits stand for the same integer in float arithmetic is only tested.
+- No operation panics or runs forever, and so every table's index is in range. There are two exceptions: `to_scientific` requires a count of at least 1, and asking for a huge number of digits can run out of memory.
 - `sin`, `cos`, `sin_cos` and `tan` report an angle exactly when its size is over 1e15.
 - `parse` accepts exactly the texts that `Str.to_float` does. The value that it reads is only tested.
+- `add`, `sub`, `mul`, `div` and their `_float` forms never turn an infinity or NaN into a finite number, except by dividing by an infinity. Dividing by zero never gives a finite number, and the square root of a negative number is NaN.
+- The remainder that's left for each series is small, as this table shows. That it's the right remainder, and that the series is accurate up to that size, are only tested.
 
-**Checked on every call:** the correction never exceeds half a unit in the leading float's last place. The type tests this whenever a number is made, and would panic sooner than return one that breaks it.
+| Series | Size at most | Where the proof stops |
+|-|-|-|
+| Exponential | 0.001354 | It covers every argument. |
+| Sine and cosine | 0.003907 | It leaves out an angle that matches a multiple of π/2 to about 30 digits, whose remainder is found with exact fractions. |
+| Logarithm and arctangent | 1.53e-5, for the square that the series is in | It takes the argument to be correctly scaled by a power of two, which is only tested. |
+
+**Checked on every call:** the correction never exceeds half a unit in the leading float's last place. Each result that's worked out in floats is checked, and a slip would give NaN and not a panic. It's proved that no number gets past this rule, but that the check never fails is only tested. A converted integer is proved to keep the same rule worded in integers, and a test compares the two wordings.
 
 **Only tested:**
-- Every 64-bit integer converts in and back out unchanged. The tests try random ones of each length, and all those within 4,100 of 2^53, 2^63, 2^64 and some other powers of two.
-- The error bounds. The tests compare each operation with a plain version on big integers, at every table entry, at the ends of the range, and on random numbers with awkward bits. The bounds for arithmetic and `sqrt` also follow from error analyses on paper (see src/pair.stet). Those for `cbrt` and the elementary functions are measured: each is about twice the worst error seen, or more.
+- The error bounds. The tests compare each operation with a plain version on big integers, at every table entry, at the ends of the range, and on random numbers with awkward bits. They also search for the worst cases of arithmetic, roots and the elementary functions, which random numbers miss.
+  - The bounds for arithmetic and `sqrt` also follow from error analyses on paper (see src/pair.stet).
+  - Those for `cbrt` and the elementary functions are measured. The worst error seen is 61% of its bound, and a test fails if its search gets past two thirds. `cbrt` also relies on the accuracy of `F64.cbrt`.
+- Comparing, `from_sum`, `ldexp`, rounding to a whole number, and `to_int` or `to_u64` of a number that didn't come from an integer are exact.
 - Printed digits are correctly rounded, and `"{x}"` reads back as x.
-- Zeros, infinities and NaN come out as they do for an F64, and no number causes a panic.
+- An overflow gives an infinity. Apart from what's proved above, zeros, infinities and NaN come out as they do for an F64.

@@ -10,7 +10,7 @@
 
 pub module
 
-// No number or text can crash or hang a caller.
+// No DoubleDouble, float or text can crash or hang a caller.
 must not panic
 must terminate
 
