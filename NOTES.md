@@ -9,12 +9,13 @@
 2. The correction never exceeds half a unit in the leading float's last place.
 3. An angle that's too large to reduce accurately is reported, and no other angle is refused.
 4. No answer is further from the truth than its operation's documentation says.
-5. A number that I print reads back as the same number.
+5. A number that I print or save reads back as the same number.
 6. An overflow or an undefined result never looks like an ordinary number, and never crashes my program.
 
 ## Other rules
 - `round`, `to_fixed` and `to_scientific` send a tie away from zero, as F64's `round` and `to_fixed` do.
 - `parse` reads a number that's too small to hold as zero. It refuses "NaN" and "Infinity", but JSON and other formats read those back.
 - `"{x}"` shows an exponent below 1e-6 and from 1e21 up, and prints both zeros as 0. A number that's exactly a float can print hundreds of digits, since fewer would read back with a correction.
+- A CSV column takes the same cells as a column of F64s, such as 6.02E+23, and keeps the digits that a float would lose.
 - An infinite angle is reported as too large. A NaN angle gives NaN.
 - `log2` of a power of two is exact, and so is `log10` of a power of ten from 1e-290 up.

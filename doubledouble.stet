@@ -14,11 +14,13 @@ pub module
 must not panic
 must terminate
 
-part src/arithmetic, src/integers, src/reading, src/printing
+part src/arithmetic, src/integers, src/reading, src/printing, src/csv_cells
 part src/roots, src/exponentials, src/logarithms, src/trigonometry
 part src/inverse_trigonometry, proofs/slopes
 
 import big { Integer }
+import csv
+import format { Reader, Writer }
 import ./src/constants { inverse_factorial, nearest, pieces }
 import ./src/pair { Pair, fast_two_sum, is_within, polynomial, two_product, two_sum }
 import ./src/ratio { Exponent, Ratio, fraction }
