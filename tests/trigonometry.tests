@@ -62,6 +62,10 @@ test "the report gives the angle and the limit" {
     == "an angle of -1e+22 radians is too large to reduce accurately (the limit is 1000000000000000)"
 }
 
+test "the report shows that an angle just past the limit is past it" {
+  expect report(max_angle.add_float(0.03125)).starts_with("an angle of 1000000000000000.03125 ")
+}
+
 // The digits are from mpmath.
 test "sines and cosines have their known digits" {
   expect error(pi, true_pi) <= 1e-32 and tau == pi.add(pi) and pi == half_pi.add(half_pi)
