@@ -17,7 +17,7 @@ pub data AngleTooLarge { angle: DoubleDouble }
 
 pub AngleTooLarge is Shown {
   fn text(self) -> Text {
-    "an angle of {@angle.high} radians is too large to reduce accurately (the limit is {max_angle})"
+    "an angle of {@angle} radians is too large to reduce accurately (the limit is {max_angle})"
   }
 }
 
