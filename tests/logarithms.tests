@@ -93,8 +93,9 @@ test "a small whole power is exact" {
 
 test "a negative number's power has its sign from the exponent's last digit" {
   base = DoubleDouble.from_sum(-1.0, -1e-20)
+  high = each(1e20, -1e20, 2000.0)
   for last in -3..=3 {
-    y = DoubleDouble.from_sum(each(1e20, -1e20, 2000.0), F64(last))
+    y = DoubleDouble.from_sum(high, F64(last))
     size = base.abs().pow(y)
     expect base.pow(y) == if last % 2 == 0 { size } else { size.neg() }
   }
