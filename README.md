@@ -76,7 +76,7 @@ The times are from bench/main.stet on one Xeon core, where an F64's `exp` or `si
 **Only tested:**
 - The error bounds. The tests compare each operation with a plain version on big integers, at every table entry, at the ends of the range, and on random numbers with awkward bits. They also search for the worst cases of arithmetic, roots and the elementary functions, which random numbers miss.
   - The bounds for arithmetic and `sqrt` also follow from error analyses on paper (see src/pair.stet).
-  - Those for `cbrt` and the elementary functions are measured. The worst error seen is 61% of its bound, and a test fails if its search gets past two thirds. `cbrt` also relies on the accuracy of `F64.cbrt`.
+  - Those for `cbrt` and the elementary functions are measured. The worst error seen is 62% of its bound, and a test fails if its search gets past two thirds. `cbrt` also relies on the accuracy of `F64.cbrt`.
 - Comparing, `from_sum`, `ldexp`, rounding to a whole number, and `to_int` or `to_u64` of a number that didn't come from an integer are exact.
 - Printed digits are correctly rounded, and a number that's printed or saved reads back as the same number.
 - An overflow gives an infinity. Apart from what's proved above, zeros, infinities and NaN come out as they do for an F64.

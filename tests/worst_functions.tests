@@ -131,10 +131,12 @@ test "a longer search stays under two thirds of each bound" {
 // These came from searches of millions of calls. Each argument is a leading float and a correction.
 const worst_seen: List<(Function, F64, F64)> = [
   (:cbrt, -1.0371450954877972, -1.0625511968875426e-16),
+  (:cbrt, 0.001972285492192949, -1.8927941987372597e-19),
   (:exp, 0.04738981958271112, 2.6088942268106654e-18),
   (:expm1, 0.0013543357795681942, -1.0698499607008847e-19),
   (:ln, 1.0009831986225193, 1.0497921218478973e-19),
   (:log1p, 0.0004886781076873778, -5.4067393735077393e-20),
+  (:log1p, 0.00012363391014490877, -1.3441061440237662e-20),
   (:log2, 1.0004920719859525, -7.207846181859158e-18),
   (:log10, 1.000502540629902, 5.197319838978681e-20),
   (:sin, 0.003960639158045264, -1.098060125548411e-19),
