@@ -3,6 +3,8 @@
 ## Open questions
 - **How large is an angle that's "too large to reduce accurately"?** SPEC.md gives no number. The limit is 10^15 radians. Past it, the rounding of the angle alone leaves its sine with no more correct digits than an ordinary float has.
 - **What should an overflow, a division by zero or the root of a negative number do?** SPEC.md asks for a report only for angles. The others give an infinity or NaN, as F64 does, so that a formula needs no error handling at each step.
+- **Should a saved -0 keep its sign?** Formats hold the text of `"{x}"`, which shows both zeros as 0, as an F64's does. But an F64 keeps its sign in JSON and bytes. It can matter: the `atan2` of -0 and -1 is -π, and after saving and loading it's π. Printing "-0" would keep the sign in every format.
+- **Should `to_scientific(0)` and `to_fixed(-1)` panic?** They do, as a caller's mistake, like `F64.to_fixed(-1)`. So a program has to check a count that comes from its user. They could fail instead, but then every call could fail.
 
 ## Rules that must always hold
 1. Every 64-bit integer, signed or unsigned, converts in and back out unchanged.

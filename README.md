@@ -49,7 +49,7 @@ Each bound is on the relative error, against the exact answer for the arguments 
 | `asin`, `acos` | 4e-31 | \|x\| ≤ 1 | 110 ns |
 | `parse` | 1e-32 | any number of digits, and fails if it overflows | 600 ns |
 | `to_fixed(places)`, `to_scientific(count)` | correctly rounded | all | 1 µs |
-| `"{x}"`, JSON, CSV and bytes | reads back exactly | all | 1.5 µs |
+| `"{x}"`, JSON, CSV and bytes | reads back exactly | all, but -0 reads back as 0 | 1.5 µs |
 | `pi`, `half_pi`, `tau`, `e`, `ln_2`, `ln_10` | 1e-32 | | |
 
 There are also `zero`, `one`, `max_angle`, `is_finite` and `is_nan`. Apart from the failures in the table, an overflow or an argument that's out of range gives an infinity or NaN, as it does for an F64.
@@ -59,11 +59,11 @@ The times are from bench/main.stet on one Xeon core, where an F64's `exp` or `si
 ## What's proved, checked and tested
 **Proved,** assuming the claims of Stet's `std` and `big`:
 - Every 64-bit integer, signed or unsigned, converts in and back out unchanged. The proof reads a float of 2^53 or more by its bits. That those bits stand for the same integer in float arithmetic is only tested.
-- No operation panics or runs forever, and so every table's index is in range. There are two exceptions: `to_scientific` requires a count of at least 1, and asking for a huge number of digits can run out of memory.
+- No operation panics or runs forever, and so every table's index is in range. The exception is a count of digits: `to_fixed` panics below 0, `to_scientific` panics below 1, and a huge count can run out of memory.
 - `sin`, `cos`, `sin_cos` and `tan` report an angle exactly when its size is over 1e15.
 - `parse` accepts exactly the texts that `Str.to_float` does. The value that it reads is only tested.
 - `add`, `sub`, `mul`, `div` and their `_float` forms never turn an infinity or NaN into a finite number, except by dividing by an infinity. Dividing by zero never gives a finite number, and the square root of a negative number is NaN.
-- The remainder that's left for each series is small, as this table shows. That it's the right remainder, and that the series is accurate up to that size, are only tested.
+- The remainder that's worked out for each series is small, as this table shows. It's only tested that it's the right remainder, that it's what the series is given, and that the series is accurate up to that size.
 
 | Series | Size at most | Where the proof stops |
 |-|-|-|
@@ -79,4 +79,4 @@ The times are from bench/main.stet on one Xeon core, where an F64's `exp` or `si
   - Those for `cbrt` and the elementary functions are measured. The worst error seen is 62% of its bound, and a test fails if its search gets past two thirds. `cbrt` also relies on the accuracy of `F64.cbrt`.
 - Comparing, `from_sum`, `ldexp`, rounding to a whole number, and `to_int` or `to_u64` of a number that didn't come from an integer are exact.
 - Printed digits are correctly rounded, and a number that's printed or saved reads back as the same number.
-- An overflow gives an infinity. Apart from what's proved above, zeros, infinities and NaN come out as they do for an F64.
+- An overflow gives an infinity, though an answer within its error bound of the largest number may go either way. Apart from what's proved above, zeros, infinities and NaN come out of each calculation as they do for an F64.

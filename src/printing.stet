@@ -9,7 +9,8 @@ const last_place_with_digits = 1074
 // usually 31 to 34, but a number that's exactly a float, or has a very small correction, can take
 // hundreds. For a fixed number of digits, use `to_scientific` or `to_fixed`.
 //
-// JSON and other formats hold the same text, and read back "NaN" and "Infinity" too.
+// JSON and other formats hold the same text, and read back "NaN" and "Infinity" too. Both zeros
+// are written as 0, so a saved -0 loses its sign.
 pub DoubleDouble is Shown, FromText {
   is_number = true
   misfit = "must be a decimal number"
