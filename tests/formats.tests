@@ -1,7 +1,7 @@
 // Saving numbers and reading them back.
 import bytes { Bytes }
 import csv { Csv, DecimalMark, RecordOptions, Separator }
-import doubledouble { DoubleDouble }
+import doubledouble { DoubleDouble, one, zero }
 import json { Json }
 import random
 import ./samples { draw_any, landmarks, largest, number }
@@ -24,26 +24,36 @@ data Row { first: DoubleDouble, absent: DoubleDouble?, last: DoubleDouble? }
 
 Row is Json, Bytes, Csv
 
-fn through_csv(row: Row, take sheet: csv.Writer, separator: Separator, mark: DecimalMark) -> Row {
+fn through_csv<T: Csv + Owned + Copy>(record: T, take sheet: csv.Writer, mark: DecimalMark) -> T {
   sheet.use_decimal_mark(mark)
-  sheet.write_header<Row>()
-  sheet.write_record(row)
+  sheet.write_header<T>()
+  sheet.write_record(record)
   options = RecordOptions { decimal_mark: mark, unescape_formulas: true }
-  csv.decode<Row>(sheet.take_text(), separator, options)[0]
+  csv.decode<T>(sheet.take_text(), separator_for(mark), options)[0]
+}
+
+fn separator_for(mark: DecimalMark) -> Separator {
+  if mark is :comma { ';' } else { ',' }
+}
+
+// Returns a copy from JSON, one from bytes, and one from each CSV writer with each decimal mark.
+fn saved_and_loaded<T: Json + Bytes<bytes.Anywhere> + Csv + Owned + Copy>(record: T) -> List<T> {
+  var copies: List<T> = [
+    json.decode<T>(json.encode(record)),
+    bytes.try_decode<T>(bytes.encode(record)) else panic("the bytes were refused"),
+  ]
+
+  for mark in DecimalMark.all {
+    copies.push(through_csv(record, csv.Writer.for_programs(separator_for(mark)), mark))
+    copies.push(through_csv(record, csv.Writer.for_people(separator_for(mark)), mark))
+  }
+
+  copies
 }
 
 fn expect_read_back(x: DoubleDouble) {
   row = Row { first: x, absent: none, last: x.neg() }
-  copies = [
-    json.decode<Row>(json.encode(row)),
-    bytes.try_decode<Row>(bytes.encode(row)) else panic("the bytes of {x} were refused"),
-    through_csv(row, csv.Writer.for_programs(','), ',', :point),
-    through_csv(row, csv.Writer.for_programs(';'), ';', :comma),
-    through_csv(row, csv.Writer.for_people(','), ',', :point),
-    through_csv(row, csv.Writer.for_people(';'), ';', :comma),
-  ]
-
-  for copied in copies {
+  for copied in saved_and_loaded(row) {
     expect if x.is_nan() { "{copied}" == "{row}" } else { copied == row }
   }
 }
@@ -55,6 +65,35 @@ test "each format reads back a number of any size" (seed: u64) {
 
 test "each format reads back zeros, infinities, NaN and the ends of the range" {
   for x in landmarks.map(number) + [largest, number(5e-324)] { expect_read_back(x) }
+}
+
+data Point { name: Text, y: DoubleDouble }
+
+Point is Json, Bytes, Csv
+
+// Two answers that tell the zeros apart.
+fn angle_and_reciprocal(point: Point) -> Text {
+  "{point.y.atan2(one.neg()).to_fixed(5)} {one.div(point.y)}"
+}
+
+test "a saved zero keeps its sign" {
+  for point in saved_and_loaded(Point { name: "a", y: zero.mul_float(-9.81) }) {
+    expect angle_and_reciprocal(point) == "-3.14159 -Infinity"
+  }
+
+  for point in saved_and_loaded(Point { name: "a", y: zero }) {
+    expect angle_and_reciprocal(point) == "3.14159 Infinity"
+  }
+}
+
+test "a 0 that an earlier version saved, for either zero, loads as a positive zero" {
+  points = [
+    json.decode<Point>(`{"name":"a","y":"0"}`),
+    bytes.try_decode<Point>([130, 223, 48, 248, 178, 65, 97, 65, 48]) else panic("refused"),
+    csv.decode<Point>("name,y\r\na,0\r\n", ',')[0],
+  ]
+
+  for point in points { expect angle_and_reciprocal(point) == "3.14159 Infinity" }
 }
 
 data FloatStar { name: Text, mass: F64 }

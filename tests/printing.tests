@@ -9,7 +9,7 @@ fn reprinted(text: Str) -> Text { "{DoubleDouble.parse(text)}" }
 test reprinted {
   "0.1"                      => "0.1"
   "-1200.0"                  => "-1200"
-  "-0"                       => "0"
+  "-0"                       => "-0"
   "18446744073709551615"     => "18446744073709551615"
   "1e21"                     => "1e+21"
   "0.000001"                 => "0.000001"
@@ -17,6 +17,17 @@ test reprinted {
   "1e300"                    => "1e+300"
   "4.9e-324"                 => "5e-324"
   "1.0000000000000000000001" => "1.0000000000000000000001"
+}
+
+test "a zero is printed with its sign" {
+  expect "{each(zero.mul_float(-9.81), DoubleDouble.parse("-0.3").ceil())}" == "-0"
+  tenth = DoubleDouble.parse("0.1")
+  expect "{each(zero, DoubleDouble.from_int(0), tenth.sub(tenth))}" == "0"
+}
+
+test "a negative zero equals zero, and has no sign in a fixed count of digits" {
+  y = zero.mul_float(-9.81)
+  expect y == zero and y.to_fixed(2) == "0.00" and y.to_scientific(3) == "0.00e+0"
 }
 
 test "a float shows the value that it really has" {
@@ -92,9 +103,10 @@ test "digits past the number's last one are zeros" {
   expect number(5e-324).to_fixed(1076).ends_with("562500")
 }
 
-test "zeros, infinities and NaN are written as floats are" {
+test "zeros, infinities and NaN are written as floats are, except that -0 prints its sign" {
   for a in landmarks {
-    expect "{number(a)}" == "{a}" and number(a).to_fixed(2) == a.to_fixed(2)
+    expect "{number(a)}" == if a.bits() == F64(-0.0).bits() { "-0" } else { "{a}" }
+    expect number(a).to_fixed(2) == a.to_fixed(2)
   }
 
   expect infinity.neg().to_scientific(3) == "-Infinity" and nan.to_scientific(3) == "NaN"
