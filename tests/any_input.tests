@@ -1,7 +1,7 @@
 // Every operation, on numbers that nobody would mean to give it.
 import doubledouble { DoubleDouble, max_angle, one, zero }
-import random
-import ./samples { draw_any, landmarks, largest, nan, number }
+import random { Rng }
+import ./samples { draw_any, is_same, landmarks, largest, nan, number }
 
 fn answers_for_one(x: DoubleDouble) -> List<DoubleDouble> {
   var answers: List<DoubleDouble> = [x.neg(), x.abs(), x.floor(), x.ceil(), x.trunc(), x.round()]
@@ -67,6 +67,29 @@ test "nor do the extremes, in any pairing" {
   }
 
   expect (answers_for_one(largest) + answers_for_one(largest.neg())).all(has_small_correction)
+}
+
+// This goes by the answers, so it would notice anything that printing drops and an operation reads.
+fn expect_same_answers_once_read_back(x: DoubleDouble, y: DoubleDouble) {
+  copied = DoubleDouble.read("{x}") else panic("{x} was refused")
+  before = [x] + answers_for_one(x) + answers_for_two(x, y) + answers_for_two(y, x)
+  after =
+    [copied] + answers_for_one(copied) + answers_for_two(copied, y) + answers_for_two(y, copied)
+  for i, answer in before { expect is_same(after[i], answer) }
+}
+
+test "a calculation carries on from a printed answer as if it had never stopped" (seed: u64) {
+  var rng = random.new(seed)
+  x = draw_operand(edit rng)
+  y = draw_operand(edit rng)
+  for answer in answers_for_one(x) + answers_for_two(x, y) {
+    expect_same_answers_once_read_back(answer, draw_operand(edit rng))
+  }
+}
+
+// Landmarks lead to zeros of both signs, in the leading float and in the correction.
+fn draw_operand(edit rng: Rng) -> DoubleDouble {
+  if rng.chance(0.5) { draw_any(edit rng) } else { number(landmarks[rng.below(landmarks.size)]) }
 }
 
 test "NaN never turns into an ordinary number" {

@@ -4,7 +4,7 @@ import csv { Csv, DecimalMark, RecordOptions, Separator }
 import doubledouble { DoubleDouble, one, zero }
 import json { Json }
 import random
-import ./samples { draw_any, landmarks, largest, number }
+import ./samples { draw_any, is_same, landmarks, largest, number }
 
 data Star { name: Text, mass: DoubleDouble }
 
@@ -54,7 +54,8 @@ fn saved_and_loaded<T: Json + Bytes<bytes.Anywhere> + Csv + Owned + Copy>(record
 fn expect_read_back(x: DoubleDouble) {
   row = Row { first: x, absent: none, last: x.neg() }
   for copied in saved_and_loaded(row) {
-    expect if x.is_nan() { "{copied}" == "{row}" } else { copied == row }
+    expect is_same(copied.first, x) and copied.absent is none
+    expect copied.last is some(last) and is_same(last, x.neg())
   }
 }
 
@@ -102,7 +103,7 @@ FloatStar is Csv
 
 const cells: List<Text> = [
   "", "ten", " 1.5\t", "1,5", "1.500", "1,500", "1.500,5", "1,500.5", "+.5", "007", "-INF",
-  "1e-999", "1e999", "1.5e-5", "1e5", "6.02E+23", "6,02e23",
+  "1e-999", "1e999", "1.5e-5", "1e5", "6.02E+23", "6,02e23", "-0", "-0,0", "-1e-999",
 ]
 
 test "a CSV cell is read or refused as it is for a float" {
@@ -115,5 +116,5 @@ test "a CSV cell is read or refused as it is for a float" {
     return
   }
 
-  expect csv.decode<Star>(text, separator, options)[0].mass.to_float() == floats[0].mass
+  expect csv.decode<Star>(text, separator, options)[0].mass.high.bits() == floats[0].mass.bits()
 }

@@ -71,6 +71,11 @@ pub const landmarks: List<F64> = [
   F64.nan(),
 ]
 
+// Like ==, but the two zeros differ, and NaN is the same as NaN.
+pub fn is_same(a: DoubleDouble, b: DoubleDouble) -> Bool {
+  if a.is_nan() { b.is_nan() } else { a.high.bits() == b.high.bits() and a.low == b.low }
+}
+
 // Whether an answer is the same zero, infinity or NaN as a float's, or else is close to it.
 pub fn is_like(answer: DoubleDouble, plain: F64) -> Bool {
   if plain == 0.0 or not plain.is_finite() {
