@@ -3,7 +3,6 @@
 ## Open questions
 - **How large is an angle that's "too large to reduce accurately"?** SPEC.md gives no number. The limit is 10^15 radians. Past it, the rounding of the angle alone leaves its sine with no more correct digits than an ordinary float has.
 - **What should an overflow, a division by zero or the root of a negative number do?** SPEC.md asks for a report only for angles. The others give an infinity or NaN, as F64 does, so that a formula needs no error handling at each step.
-- **Should a saved -0 keep its sign?** Formats hold the text of `"{x}"`, which shows both zeros as 0, as an F64's does. But an F64 keeps its sign in JSON and bytes. It can matter: the `atan2` of -0 and -1 is -π, and after saving and loading it's π. Printing "-0" would keep the sign in every format.
 - **Should `to_scientific(0)` and `to_fixed(-1)` panic?** They do, as a caller's mistake, like `F64.to_fixed(-1)`. So a program has to check a count that comes from its user. They could fail instead, but then every call could fail.
 
 ## Rules that must always hold
@@ -11,13 +10,14 @@
 2. The correction never exceeds half a unit in the leading float's last place.
 3. An angle that's too large to reduce accurately is reported, and no other angle is refused.
 4. No answer is further from the truth than its operation's documentation says.
-5. A number that I print or save reads back as the same number.
+5. A number that I print or save reads back as the same number, including the sign of a zero.
 6. An overflow or an undefined result never looks like an ordinary number, and never crashes my program.
 
 ## Other rules
 - `round`, `to_fixed` and `to_scientific` send a tie away from zero, as F64's `round` and `to_fixed` do.
 - `parse` reads a number that's too small to hold as zero. It refuses "NaN" and "Infinity", but JSON and other formats read those back.
-- `"{x}"` shows an exponent below 1e-6 and from 1e21 up, and prints both zeros as 0. A number that's exactly a float can print hundreds of digits, since fewer would read back with a correction.
+- `"{x}"` shows an exponent below 1e-6 and from 1e21 up. A number that's exactly a float can print hundreds of digits, since fewer would read back with a correction.
+- `"{x}"` prints a negative zero as -0, and formats save that text. A 0 in any file is a positive zero. The two zeros are equal under `==`, and `to_fixed` and `to_scientific` show no sign for either.
 - A CSV column takes the same cells as a column of F64s, such as 6.02E+23, and keeps the digits that a float would lose.
 - An infinite angle is reported as too large. A NaN angle gives NaN.
 - `log2` of a power of two is exact, and so is `log10` of a power of ten from 1e-290 up.

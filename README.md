@@ -49,7 +49,7 @@ Each bound is on the relative error, against the exact answer for the arguments 
 | `asin`, `acos` | 4e-31 | \|x\| ≤ 1 | 110 ns |
 | `parse` | 1e-32 | any number of digits, and fails if it overflows | 600 ns |
 | `to_fixed(places)`, `to_scientific(count)` | correctly rounded | all | 1 µs |
-| `"{x}"`, JSON, CSV and bytes | reads back exactly | all, but -0 reads back as 0 | 1.5 µs |
+| `"{x}"`, JSON, CSV and bytes | reads back exactly | all, and -0 keeps its sign | 1.5 µs |
 | `pi`, `half_pi`, `tau`, `e`, `ln_2`, `ln_10` | 1e-32 | | |
 
 There are also `zero`, `one`, `max_angle`, `is_finite` and `is_nan`. Apart from the failures in the table, an overflow or an argument that's out of range gives an infinity or NaN, as it does for an F64.
@@ -78,5 +78,5 @@ The times are from bench/main.stet on one Xeon core, where an F64's `exp` or `si
   - The bounds for arithmetic and `sqrt` also follow from error analyses on paper (see src/pair.stet).
   - Those for `cbrt` and the elementary functions are measured. The worst error seen is 62% of its bound, and a test fails if its search gets past two thirds. `cbrt` also relies on the accuracy of `F64.cbrt`.
 - Comparing, `from_sum`, `ldexp`, rounding to a whole number, and `to_int` or `to_u64` of a number that didn't come from an integer are exact.
-- Printed digits are correctly rounded, and a number that's printed or saved reads back as the same number.
+- Printed digits are correctly rounded, and a number that's printed or saved reads back as the same number, including the sign of a zero.
 - An overflow gives an infinity, though an answer within its error bound of the largest number may go either way. Apart from what's proved above, zeros, infinities and NaN come out of each calculation as they do for an F64.

@@ -9,14 +9,18 @@ const last_place_with_digits = 1074
 // usually 31 to 34, but a number that's exactly a float, or has a very small correction, can take
 // hundreds. For a fixed number of digits, use `to_scientific` or `to_fixed`.
 //
-// JSON and other formats hold the same text, and read back "NaN" and "Infinity" too. Both zeros
-// are written as 0, so a saved -0 loses its sign.
+// JSON and other formats hold the same text, and read back "NaN" and "Infinity" too. So a negative
+// zero is written as -0, though an F64 prints it as 0.
 pub DoubleDouble is Shown, FromText {
   is_number = true
   misfit = "must be a decimal number"
 
   fn text(self) -> Text {
-    if not is_ordinary(@high) { return "{@high}" }
+    if not @is_finite() { return "{@high}" }
+    if @high == 0.0 {
+      return if @has_minus_sign() { "-0" } else { "0" }
+    }
+
     (digits, exponent) = digits_that_read_back(self)
     @sign_text() + in_float_style(digits, exponent)
   }
