@@ -53,17 +53,33 @@ test "an angle at the limit has a sine, and anything larger is reported" {
   expect angle.tan() fails AngleTooLarge { .. }
 }
 
+// Returns the report that sin, cos, tan and sin_cos all give.
 fn report(angle: DoubleDouble) -> Text {
-  "{angle.sin()}" catch problem { "{problem}" }
+  text = "{angle.sin()}" catch problem { "{problem}" }
+  expect ("{angle.cos()}" catch problem { "{problem}" }) == text
+  expect ("{angle.tan()}" catch problem { "{problem}" }) == text
+  expect ("{angle.sin_cos()}" catch problem { "{problem}" }) == text
+  text
 }
 
-test "the report gives the angle and the limit" {
-  expect report(number(-1e22))
-    == "an angle of -1e+22 radians is too large to reduce accurately (the limit is 1000000000000000)"
+const why = "radians is too large to reduce accurately (the limit is 1000000000000000)"
+
+test "the report gives the angle's leading float and the limit" {
+  expect report(number(-1e22)) == "an angle of -1e+22 {why}"
+  expect report(number(1e300)) == "an angle of 1e+300 {why}"
+  expect report(DoubleDouble.from_sum(1e15, 0.125)) == "an angle of 1000000000000000.1 {why}"
 }
 
 test "the report shows that an angle just past the limit is past it" {
-  expect report(max_angle.add_float(0.03125)).starts_with("an angle of 1000000000000000.03125 ")
+  above = DoubleDouble.from_sum(1e15, 0.03125)
+  expect report(above) == "an angle just past 1000000000000000 {why}"
+  below = DoubleDouble.from_sum(-1e15, -1e-300)
+  expect report(below) == "an angle just past -1000000000000000 {why}"
+}
+
+test "the failure holds the whole angle" {
+  angle = DoubleDouble.from_sum(1e15, 0.03125)
+  expect (angle.cos() catch problem { problem.angle }) == angle
 }
 
 // The digits are from mpmath.
