@@ -17,6 +17,9 @@ pub data AngleTooLarge { angle: DoubleDouble }
 
 pub AngleTooLarge is Shown {
   fn text(self) -> Text {
+    // It has to be readable in a log.
+    claim result.size <= 120
+
     "an angle of {@angle} radians is too large to reduce accurately (the limit is {max_angle})"
   }
 }

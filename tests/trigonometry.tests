@@ -77,6 +77,36 @@ test "the report shows that an angle just past the limit is past it" {
   expect report(below) == "an angle just past -1000000000000000 {why}"
 }
 
+// This reads the report as a user would, and tries the angle that it names.
+fn expect_short_and_true(angle: DoubleDouble) {
+  text = report(angle)
+  expect text.size <= 120 and text.ends_with(why)
+  words = text.trim_suffix(why).words().list()
+  named = DoubleDouble.read(words[words.size - 1]) else panic("{text} names no angle")
+  expect named.high == angle.high
+  if text.starts_with("an angle just past ") {
+    expect named.abs() == max_angle and angle.abs() > named.abs()
+  } else {
+    expect text.starts_with("an angle of ")
+    expect named.sin() fails AngleTooLarge { .. }
+  }
+}
+
+test "a report is short, and never names an accepted angle as the refused one" (seed: u64) {
+  var rng = random.new(seed)
+  sign = each(1.0, -1.0)
+  expect_short_and_true(draw(edit rng, 50, 1023))
+  for steps in 0..4 {
+    angle = draw_around(edit rng, 1e15 + F64(steps) / 8.0)
+    if angle > max_angle { expect_short_and_true(angle.mul_float(sign)) }
+  }
+}
+
+test "that holds at both ends of the angles that are refused" {
+  size = each(max_angle.add_float(5e-324), max_angle.add_float(0.0625), largest, infinity)
+  expect_short_and_true(size.mul_float(each(1.0, -1.0)))
+}
+
 test "the failure holds the whole angle" {
   angle = DoubleDouble.from_sum(1e15, 0.03125)
   expect (angle.cos() catch problem { problem.angle }) == angle
