@@ -12,6 +12,7 @@
 4. No answer is further from the truth than its operation's documentation says.
 5. A number that I print or save reads back as the same number, including the sign of a zero.
 6. An overflow or an undefined result never looks like an ordinary number, and never crashes my program.
+7. The report of an angle is at most 120 characters long, and never contradicts itself.
 
 ## Other rules
 - `round`, `to_fixed` and `to_scientific` send a tie away from zero, as F64's `round` and `to_fixed` do.
@@ -19,5 +20,6 @@
 - `"{x}"` shows an exponent below 1e-6 and from 1e21 up. A number that's exactly a float can print hundreds of digits, since fewer would read back with a correction.
 - `"{x}"` prints a negative zero as -0, and formats save that text. A 0 in any file is a positive zero. The two zeros are equal under `==`, and `to_fixed` and `to_scientific` show no sign for either.
 - A CSV column takes the same cells as a column of F64s, such as 6.02E+23, and keeps the digits that a float would lose.
+- The report of an angle gives its leading float, as an F64 prints it. If that's exactly 1e15 or -1e15, the report begins "an angle just past" in place of "an angle of". The failure's `angle` holds the whole angle.
 - An infinite angle is reported as too large. A NaN angle gives NaN.
 - `log2` of a power of two is exact, and so is `log10` of a power of ten from 1e-290 up.

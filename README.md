@@ -61,6 +61,7 @@ The times are from bench/main.stet on one Xeon core, where an F64's `exp` or `si
 - Every 64-bit integer, signed or unsigned, converts in and back out unchanged. The proof reads a float of 2^53 or more by its bits. That those bits stand for the same integer in float arithmetic is only tested.
 - No operation panics or runs forever, and so every table's index is in range. The exception is a count of digits: `to_fixed` panics below 0, `to_scientific` panics below 1, and a huge count can run out of memory.
 - `sin`, `cos`, `sin_cos` and `tan` report an angle exactly when its size is over 1e15.
+- The text of that report is at most 120 characters long. What it says is only tested.
 - `parse` accepts exactly the texts that `Str.to_float` does. The value that it reads is only tested.
 - `add`, `sub`, `mul`, `div` and their `_float` forms never turn an infinity or NaN into a finite number, except by dividing by an infinity. Dividing by zero never gives a finite number, and the square root of a negative number is NaN.
 - The remainder that's worked out for each series is small, as this table shows. It's only tested that it's the right remainder, that it's what the series is given, and that the series is accurate up to that size.
@@ -79,4 +80,5 @@ The times are from bench/main.stet on one Xeon core, where an F64's `exp` or `si
   - Those for `cbrt` and the elementary functions are measured. The worst error seen is 62% of its bound, and a test fails if its search gets past two thirds. `cbrt` also relies on the accuracy of `F64.cbrt`.
 - Comparing, `from_sum`, `ldexp`, rounding to a whole number, and `to_int` or `to_u64` of a number that didn't come from an integer are exact.
 - Printed digits are correctly rounded, and a number that's printed or saved reads back as the same number, including the sign of a zero.
+- The report of an angle gives its leading float, and never names an accepted angle as the refused one.
 - An overflow gives an infinity, though an answer within its error bound of the largest number may go either way. Apart from what's proved above, zeros, infinities and NaN come out of each calculation as they do for an F64.

@@ -12,7 +12,8 @@ pub const tau: DoubleDouble = half_pi.ldexp(2)
 // leaves its sine with no more correct digits than a plain float has.
 pub const max_angle: DoubleDouble = DoubleDouble.from_float(1e15)
 
-// The failure for an angle whose size is over `max_angle`, including an infinite one.
+// The failure for an angle whose size is over `max_angle`, including an infinite one. It holds the
+// whole angle, but its text gives just the leading float.
 pub data AngleTooLarge { angle: DoubleDouble }
 
 pub AngleTooLarge is Shown {
@@ -20,7 +21,11 @@ pub AngleTooLarge is Shown {
     // It has to be readable in a log.
     claim result.size <= 120
 
-    "an angle of {@angle} radians is too large to reduce accurately (the limit is {max_angle})"
+    (high, limit) = (@angle.high, max_angle.high)
+
+    // If only the correction takes the angle past the limit, "of" would name one that's accepted.
+    relation = if high.abs() == limit { "just past" } else { "of" }
+    "an angle {relation} {high} radians is too large to reduce accurately (the limit is {limit})"
   }
 }
 
