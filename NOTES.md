@@ -1,9 +1,7 @@
 # Notes
 
 ## Open questions
-- **How large is an angle that's "too large to reduce accurately"?** SPEC.md gives no number. The limit is 10^15 radians. Past it, the rounding of the angle alone leaves its sine with no more correct digits than an ordinary float has.
-- **What should an overflow, a division by zero or the root of a negative number do?** SPEC.md asks for a report only for angles. The others give an infinity or NaN, as F64 does, so that a formula needs no error handling at each step.
-- **Should `to_scientific(0)` and `to_fixed(-1)` panic?** They do, as a caller's mistake, like `F64.to_fixed(-1)`. So a program has to check a count that comes from its user. They could fail instead, but then every call could fail.
+None.
 
 ## Rules that must always hold
 1. Every 64-bit integer, signed or unsigned, converts in and back out unchanged.
@@ -15,6 +13,9 @@
 7. The report of an angle is at most 120 characters long, and never contradicts itself.
 
 ## Other rules
+- An angle is too large to reduce accurately if its size is over 1e15 radians. Past that, the rounding of the angle alone leaves its sine with no more correct digits than an ordinary float has.
+- An overflow or an undefined result, such as a division by zero or the root of a negative number, is an infinity or NaN, as it is for an F64. So a formula needs no error handling at each step.
+- `to_fixed` with a count below 0, and `to_scientific` with a count below 1, are a caller's mistake, and panic. So a program has to check a count that comes from its user.
 - `round`, `to_fixed` and `to_scientific` send a tie away from zero, as F64's `round` and `to_fixed` do.
 - `parse` reads a number that's too small to hold as zero. It refuses "NaN" and "Infinity", but JSON and other formats read those back.
 - `"{x}"` shows an exponent below 1e-6 and from 1e21 up. A number that's exactly a float can print hundreds of digits, since fewer would read back with a correction.
