@@ -11,6 +11,9 @@ None.
 5. A number that I print or save reads back as the same number, including the sign of a zero.
 6. An overflow or an undefined result never looks like an ordinary number, and never crashes my program.
 7. The report of an angle is at most 120 characters long, and never contradicts itself.
+8. The same terms give the very same answer, whatever their order, and however they're shared among totals.
+9. A sum, a mean, a dot product or a total is the exact answer, rounded once. That's the number that `parse` reads from the exact answer's decimal text.
+10. Saving and loading a total changes no later answer.
 
 ## Other rules
 - An angle is too large to reduce accurately if its size is over 1e15 radians. Past that, the rounding of the angle alone leaves its sine with no more correct digits than an ordinary float has.
@@ -24,3 +27,5 @@ None.
 - The report of an angle gives its leading float, as an F64 prints it. If that's exactly 1e15 or -1e15, the report begins "an angle just past" in place of "an angle of". The failure's `angle` holds the whole angle.
 - An infinite angle is reported as too large. A NaN angle gives NaN.
 - `log2` of a power of two is exact, and so is `log10` of a power of ten from 1e-290 up.
+- A total holds up to 10^18 terms, counting those that came from other totals. Past that it reads NaN for good, even if a term was infinite. A double-double, a product and a zero each count as one term.
+- A saved total is refused if a field is missing or of the wrong type, or if it holds more than its count of terms allows. It has no checksum, so a changed digit may load as another total.
