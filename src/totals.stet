@@ -1,0 +1,91 @@
+// Running totals. Terms are added up exactly, and only a reading is rounded.
+
+part of doubledouble
+
+// A float or a double-double. No other type can be one.
+trait Term { widened(self) -> DoubleDouble uses nothing }
+
+F64 is Term {
+  inline fn widened(self) -> DoubleDouble { DoubleDouble.from_float(self) }
+}
+
+pub DoubleDouble is Term {
+  inline fn widened(self) -> DoubleDouble { self }
+}
+
+// A total that has taken more terms than this reads NaN.
+pub const max_terms = 1_000_000_000_000_000_000
+
+type TermCount = Int where 0 <= it <= max_terms
+
+// The exact sum of any terms, in about a kilobyte. `finite_sum` leaves out infinities and NaN.
+pub type Total { terms: TermCount, kind: Kind, finite_sum: FixedPoint }
+
+// Returns a total with no terms, which reads 0.
+pub fn Total.new() -> Total {
+  Total { terms: 0, kind: :empty, finite_sum: FixedPoint.new() }
+}
+
+// Adds a float or a double-double. Exact.
+pub fn Total.add<T: Term>(edit self, term: T) {
+  x = term.widened()
+  if @terms == max_terms {
+    @kind = :nan
+    return
+  }
+
+  @terms += 1
+  @kind = joined(@kind, kind_of(x.high))
+  if not x.is_finite() { return }
+  @finite_sum.add_float(x.high)
+  if x.low != 0.0 { @finite_sum.add_float(x.low) }
+}
+
+// Returns the exact sum of the terms so far, rounded once, as `parse` would round its digits. A sum
+// that's too large gives an infinity of its sign, and one that's too small a zero of its sign.
+//
+// A NaN term gives NaN, and so do infinite terms of both signs. Otherwise an infinite term gives
+// that infinity. A sum of exactly zero is 0, unless there are terms and all of them are -0.
+pub fn Total.value(self) -> DoubleDouble {
+  match @kind {
+    :empty => zero
+    :negative_zero => zero.neg()
+    :finite => nearest_to_units(@finite_sum.to_integer())
+    :infinity => DoubleDouble.from_float(F64.infinity())
+    :negative_infinity => DoubleDouble.from_float(-F64.infinity())
+    :nan => DoubleDouble.from_float(F64.nan())
+  }
+}
+
+// Like `parse`, this rounds the size and then gives it its sign.
+fn nearest_to_units(units: Integer) -> DoubleDouble {
+  size = from_pair(Ratio.from_scaled(units.abs(), 2, unit_exponent).nearest_pair())
+  if units.negative { size.neg() } else { size }
+}
+
+// What some terms come to, as far as their exact sum can't say.
+type Kind = empty | negative_zero | finite | infinity | negative_infinity | nan
+
+inline fn kind_of(x: F64) -> Kind {
+  if x.is_finite() {
+    return if x.bits() == 1 << 63 { :negative_zero } else { :finite }
+  }
+
+  if x.is_nan() { :nan } else if x > 0.0 { :infinity } else { :negative_infinity }
+}
+
+// The kind of two sets of terms together.
+table joined(a: Kind, b: Kind) -> Kind {
+  :nan               | _                  => :nan
+  _                  | :nan               => :nan
+  :infinity          | :negative_infinity => :nan
+  :negative_infinity | :infinity          => :nan
+  :infinity          | _                  => :infinity
+  _                  | :infinity          => :infinity
+  :negative_infinity | _                  => :negative_infinity
+  _                  | :negative_infinity => :negative_infinity
+  :finite            | _                  => :finite
+  _                  | :finite            => :finite
+  :empty             | :empty             => :empty
+  _                  | _                  => :negative_zero
+}

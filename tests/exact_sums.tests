@@ -1,0 +1,59 @@
+// The plain version that sums are judged by. It adds big integers, writes the answer's decimal
+// digits, and reads those back.
+import big { Integer }
+import doubledouble { DoubleDouble, zero }
+import random { Rng }
+import ./real { Real, exact, integer }
+import ./samples { draw, draw_any, infinity, landmarks, largest, nan, number }
+
+// A term's exact value, or the float that it is if that's a zero, an infinity or NaN.
+pub type ExactTerm = ordinary(Real) | special(F64)
+
+pub fn term(x: DoubleDouble) -> ExactTerm {
+  if x.is_finite() and x != zero { :ordinary(exact(x)) } else { :special(x.high) }
+}
+
+pub fn expected_sum(terms: [ExactTerm]) -> DoubleDouble {
+  var sum = integer(0), specials = List<F64>()
+  for item in terms {
+    match item {
+      :ordinary(x) => sum = sum.add(x)
+      :special(x) => specials.push(x)
+    }
+  }
+
+  (is_up, is_down) = (specials.has(F64.infinity()), specials.has(-F64.infinity()))
+  if specials.any(x => x.is_nan()) or (is_up and is_down) { return nan }
+  if is_up or is_down {
+    return if is_up { infinity } else { infinity.neg() }
+  }
+
+  if terms.size > 0 and specials.count(x => 1.0 / x < 0.0) == terms.size { return number(-0.0) }
+  DoubleDouble.parse(digits_of(sum)) catch _ { infinity.mul_float(F64(sum.sign())) }
+}
+
+fn digits_of(x: Real) -> Text {
+  places = max(-x.exponent, 0)
+  "{x.whole.shl(x.exponent + places).mul(Integer.from_int(5).pow(places))}e-{places}"
+}
+
+// Returns up to a dozen numbers. Many cancel an earlier one, or are half a unit in the last place
+// of one of its parts, which makes a tie for a smaller number to break.
+pub fn draw_terms(edit rng: Rng) -> List<DoubleDouble> {
+  var terms = List<DoubleDouble>()
+  for _ in 0..rng.below(13) {
+    earlier = rng.choice(terms) else largest
+    sign = if rng.chance(0.5) { 1.0 } else { -1.0 }
+    terms.push(match rng.below(40) {
+      0 => number(landmarks[rng.below(landmarks.size)])
+      1..=10 => earlier.neg()
+      11..=13 => number(-earlier.high)
+      14..=17 => number(sign.ldexp(earlier.high.frexp().1 - 54))
+      18..=21 => number(sign.ldexp(earlier.low.frexp().1 - 54))
+      22..=25 => draw(edit rng, -1074, -1000)
+      else => draw_any(edit rng)
+    })
+  }
+
+  terms
+}
