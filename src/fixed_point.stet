@@ -18,6 +18,18 @@ pub fn FixedPoint.new() -> FixedPoint { FixedPoint { limbs: [0; limb_count] } }
 // Adds a finite float.
 pub inline fn FixedPoint.add_float(edit self, x: F64) { @add_word(mantissa(x), scale(x) + 1074) }
 
+// Adds the product of two finite floats.
+pub inline fn FixedPoint.add_product(edit self, a: F64, b: F64) {
+  (low, high) = halves(i128(mantissa(a)) * mantissa(b))
+  place = scale(a) + scale(b)
+  @add_word(low, place)
+  @add_word(high, place + 64)
+}
+
+pub fn FixedPoint.add(edit self, other: FixedPoint) {
+  for i in 0..limb_count { @limbs[i] += other.limbs[i] }
+}
+
 // Returns the number of units.
 pub fn FixedPoint.to_integer(self) -> Integer {
   var sum = Integer.from_int(0)

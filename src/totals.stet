@@ -13,7 +13,7 @@ pub DoubleDouble is Term {
   inline fn widened(self) -> DoubleDouble { self }
 }
 
-// A total that has taken more terms than this reads NaN.
+// A total that has taken more terms than this reads NaN. Those from other totals count too.
 pub const max_terms = 1_000_000_000_000_000_000
 
 type TermCount = Int where 0 <= it <= max_terms
@@ -29,16 +29,41 @@ pub fn Total.new() -> Total {
 // Adds a float or a double-double. Exact.
 pub fn Total.add<T: Term>(edit self, term: T) {
   x = term.widened()
-  if @terms == max_terms {
-    @kind = :nan
-    return
-  }
-
-  @terms += 1
-  @kind = joined(@kind, kind_of(x.high))
-  if not x.is_finite() { return }
+  if not @count_in(1, kind_of(x.high)) or not x.is_finite() { return }
   @finite_sum.add_float(x.high)
   if x.low != 0.0 { @finite_sum.add_float(x.low) }
+}
+
+// Adds a * b as one term, where each is a float or a double-double. Exact, even if the product is
+// out of range. A product with an infinity, a NaN or a zero in it is what it would be for floats.
+pub fn Total.add_product<A: Term, B: Term>(edit self, a: A, b: B) {
+  (x, y) = (a.widened(), b.widened())
+  is_ordinary_product = is_ordinary(x.high) and is_ordinary(y.high)
+  kind = if is_ordinary_product { Kind.finite } else { kind_of(x.high * y.high) }
+  if not @count_in(1, kind) or not is_ordinary_product { return }
+  @finite_sum.add_product(x.high, y.high)
+  if x.low != 0.0 { @finite_sum.add_product(x.low, y.high) }
+  if y.low != 0.0 { @finite_sum.add_product(x.high, y.low) }
+  if x.low != 0.0 and y.low != 0.0 { @finite_sum.add_product(x.low, y.low) }
+}
+
+// Adds all the terms that another total holds. Exact.
+pub fn Total.add_total(edit self, other: Total) {
+  if @count_in(other.terms, other.kind) { @finite_sum.add(other.finite_sum) }
+}
+
+// Records some more terms, all but their sum. Returns false if there's no room for them.
+//
+// The limit is on the count, because one on the size of the sum would depend on the order.
+inline fn Total.count_in(edit self, terms: TermCount, kind: Kind) -> Bool {
+  if terms > max_terms - @terms {
+    @kind = :nan
+    return false
+  }
+
+  @terms += terms
+  @kind = joined(@kind, kind)
+  true
 }
 
 // Returns the exact sum of the terms so far, rounded once, as `parse` would round its digits. A sum

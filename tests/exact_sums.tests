@@ -13,6 +13,13 @@ pub fn term(x: DoubleDouble) -> ExactTerm {
   if x.is_finite() and x != zero { :ordinary(exact(x)) } else { :special(x.high) }
 }
 
+pub fn product(a: DoubleDouble, b: DoubleDouble) -> ExactTerm {
+  match (term(a), term(b)) {
+    (:ordinary(x), :ordinary(y)) => :ordinary(x.mul(y))
+    else => :special(a.high * b.high)
+  }
+}
+
 pub fn expected_sum(terms: [ExactTerm]) -> DoubleDouble {
   var sum = integer(0), specials = List<F64>()
   for item in terms {
@@ -56,4 +63,14 @@ pub fn draw_terms(edit rng: Rng) -> List<DoubleDouble> {
   }
 
   terms
+}
+
+// Returns the factors of up to a dozen products. Many share a factor, so that they can cancel.
+pub fn draw_factors(edit rng: Rng) -> List<(DoubleDouble, DoubleDouble)> {
+  usual = draw_any(edit rng)
+  others = draw_terms(edit rng)
+  draw_terms(edit rng).map(x => {
+    y = if rng.chance(0.8) { usual } else { rng.choice(others) else usual }
+    if rng.chance(0.5) { (x, y) } else { (y, x) }
+  })
 }
