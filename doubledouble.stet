@@ -16,7 +16,7 @@ must terminate
 
 part src/arithmetic, src/integers, src/reading, src/printing, src/csv_cells
 part src/roots, src/exponentials, src/logarithms, src/trigonometry
-part src/inverse_trigonometry, src/totals, proofs/slopes
+part src/inverse_trigonometry, src/totals, src/lists, proofs/slopes
 
 import big { Integer }
 import csv
@@ -24,7 +24,7 @@ import format { Reader, Writer }
 import ./src/constants { inverse_factorial, nearest, pieces }
 import ./src/fixed_point { FixedPoint, unit_exponent }
 import ./src/pair { Pair, fast_two_sum, is_within, polynomial, two_product, two_sum }
-import ./src/ratio { Exponent, Ratio, fraction }
+import ./src/ratio { Exponent, Positive, Ratio, fraction }
 import ./src/whole_floats { two_to_53, two_to_64 }
 
 // The number high + low, where `high` is the leading float and `low` is its correction.

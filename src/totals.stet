@@ -71,20 +71,23 @@ inline fn Total.count_in(edit self, terms: TermCount, kind: Kind) -> Bool {
 //
 // A NaN term gives NaN, and so do infinite terms of both signs. Otherwise an infinite term gives
 // that infinity. A sum of exactly zero is 0, unless there are terms and all of them are -0.
-pub fn Total.value(self) -> DoubleDouble {
+pub fn Total.value(self) -> DoubleDouble { @divided_by(1) }
+
+fn Total.divided_by(self, divisor: Positive) -> DoubleDouble {
   match @kind {
     :empty => zero
     :negative_zero => zero.neg()
-    :finite => nearest_to_units(@finite_sum.to_integer())
+    :finite => nearest_to_units(@finite_sum.to_integer(), divisor)
     :infinity => DoubleDouble.from_float(F64.infinity())
     :negative_infinity => DoubleDouble.from_float(-F64.infinity())
     :nan => DoubleDouble.from_float(F64.nan())
   }
 }
 
-// Like `parse`, this rounds the size and then gives it its sign.
-fn nearest_to_units(units: Integer) -> DoubleDouble {
-  size = from_pair(Ratio.from_scaled(units.abs(), 2, unit_exponent).nearest_pair())
+// Rounds units / divisor. Like `parse`, it rounds the size and then gives it its sign.
+fn nearest_to_units(units: Integer, divisor: Positive) -> DoubleDouble {
+  exact_size = Ratio.from_scaled(units.abs(), 2, unit_exponent).mul(fraction(1, divisor))
+  size = from_pair(exact_size.nearest_pair())
   if units.negative { size.neg() } else { size }
 }
 

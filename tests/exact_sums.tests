@@ -20,7 +20,7 @@ pub fn product(a: DoubleDouble, b: DoubleDouble) -> ExactTerm {
   }
 }
 
-pub fn expected_sum(terms: [ExactTerm]) -> DoubleDouble {
+pub fn expected_sum(terms: [ExactTerm], divisor: Int = 1) -> DoubleDouble {
   var sum = integer(0), specials = List<F64>()
   for item in terms {
     match item {
@@ -36,12 +36,16 @@ pub fn expected_sum(terms: [ExactTerm]) -> DoubleDouble {
   }
 
   if terms.size > 0 and specials.count(x => 1.0 / x < 0.0) == terms.size { return number(-0.0) }
-  DoubleDouble.parse(digits_of(sum)) catch _ { infinity.mul_float(F64(sum.sign())) }
+  DoubleDouble.parse(digits_of(sum, divisor)) catch _ { infinity.mul_float(F64(sum.sign())) }
 }
 
-fn digits_of(x: Real) -> Text {
-  places = max(-x.exponent, 0)
-  "{x.whole.shl(x.exponent + places).mul(Integer.from_int(5).pow(places))}e-{places}"
+// Writes x / divisor. If the digits don't end by the last place that a product has, a final 1
+// stands for the rest.
+fn digits_of(x: Real, divisor: Int) -> Text {
+  places = max(-x.exponent, 2148)
+  scaled = x.whole.abs().shl(x.exponent + places).mul(Integer.from_int(5).pow(places))
+  division = scaled.div_rem_floor(Integer.from_int(divisor)) else panic("division by zero")
+  "{if x.sign() < 0 { "-" } else { "" }}{division.quotient}{division.remainder.sign()}e-{places + 1}"
 }
 
 // Returns up to a dozen numbers. Many cancel an earlier one, or are half a unit in the last place

@@ -1,0 +1,45 @@
+// Sums over lists, whose items are floats or double-doubles. Each is read from a total, so its
+// answer doesn't depend on the order, and only that answer can overflow or underflow.
+
+part of doubledouble
+
+// The exact sum, rounded once. It's what a Total that took the items would read, so an empty list
+// gives 0.
+pub fn DoubleDouble.sum<T: Term>(items: [T]) -> DoubleDouble { total_of(items).value() }
+
+// The exact mean, rounded once. Zeros, infinities and NaN come out as they do in `sum`, but an
+// empty list gives NaN.
+pub fn DoubleDouble.mean<T: Term>(items: [T]) -> DoubleDouble {
+  if items.is_empty() { return DoubleDouble.from_float(F64.nan()) }
+  total_of(items).divided_by(items.size)
+}
+
+// The failure for a dot product of two lists whose lengths aren't the same.
+pub data LengthsDiffer { first: Size, second: Size }
+
+pub LengthsDiffer is Shown {
+  fn text(self) -> Text {
+    "lists of lengths {@first} and {@second} have no dot product"
+  }
+}
+
+// The exact sum of each a[i] * b[i], rounded once. It's what a Total that took those products would
+// read. One list may be of floats and the other of double-doubles.
+pub fn DoubleDouble.dot<A: Term, B: Term>(a: [A], b: [B]) -> DoubleDouble fails LengthsDiffer {
+  if a.size != b.size { fail LengthsDiffer { first: a.size, second: b.size } }
+  total_of_products(a, b).value()
+}
+
+fn total_of<T: Term>(items: [T]) -> Total {
+  var total = Total.new()
+  for item in items { total.add(item) }
+  total
+}
+
+fn total_of_products<A: Term, B: Term>(a: [A], b: [B]) -> Total {
+  proved require a.size == b.size
+
+  var total = Total.new()
+  for i in 0..a.size { total.add_product(a[i], b[i]) }
+  total
+}
