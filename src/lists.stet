@@ -14,6 +14,17 @@ pub fn DoubleDouble.mean<T: Term>(items: [T]) -> DoubleDouble {
   total_of(items).divided_by(items.size)
 }
 
+// The square root of the sum of the squares. Relative error at most 5e-32. It's NaN if any item is,
+// and otherwise Infinity if any item is infinite. It's never -0, and an empty list gives 0.
+pub fn DoubleDouble.norm<T: Term>(items: [T]) -> DoubleDouble {
+  squares = total_of_products(items, items)
+  if squares.kind is not :finite { return squares.value() }
+
+  // The whole-number root is rounded down, but only 64 bits past the smallest float.
+  root = squares.finite_sum.to_integer().magnitude.shl(2 * 64).sqrt().to_integer()
+  from_pair(Ratio.from_scaled(root, 2, unit_exponent / 2 - 64).nearest_pair())
+}
+
 // The failure for a dot product of two lists whose lengths aren't the same.
 pub data LengthsDiffer { first: Size, second: Size }
 
