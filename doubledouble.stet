@@ -19,8 +19,10 @@ part src/roots, src/exponentials, src/logarithms, src/trigonometry
 part src/inverse_trigonometry, src/totals, src/lists, proofs/slopes
 
 import big { Integer }
+import bytes { Bytes }
 import csv
 import format { Reader, Writer }
+import json { Json }
 import ./src/constants { inverse_factorial, nearest, pieces }
 import ./src/fixed_point { FixedPoint, unit_exponent }
 import ./src/pair { Pair, fast_two_sum, is_within, polynomial, two_product, two_sum }

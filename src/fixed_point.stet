@@ -10,8 +10,14 @@ pub const unit_exponent = -2148
 
 const limb_count = 66
 
-// Limb i counts units of 2^(64 i), and may be negative.
-pub type FixedPoint { limbs: [i128; limb_count] }
+// Limb i counts units of 2^(64 i), and may be negative. Totals are saved in this form.
+pub data FixedPoint { limbs: [i128; limb_count] }
+
+// Whether each limb is no larger than adding that many words could have made it. A float adds one
+// word, and a product of floats adds two.
+pub spec fn FixedPoint.holds_at_most(self, words: Int) -> Bool {
+  every i in 0..limb_count { -(words << 64) <= @limbs[i] <= words << 64 }
+}
 
 pub fn FixedPoint.new() -> FixedPoint { FixedPoint { limbs: [0; limb_count] } }
 

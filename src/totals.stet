@@ -20,6 +20,13 @@ type TermCount = Int where 0 <= it <= max_terms
 
 // The exact sum of any terms, in about a kilobyte. `finite_sum` leaves out infinities and NaN.
 pub type Total { terms: TermCount, kind: Kind, finite_sum: FixedPoint }
+  // A product of double-doubles adds 8 words, which is what sets `max_terms`.
+  claim @finite_sum.holds_at_most(8 * @terms), "holds more than its count of terms allows"
+  claim (@kind is :empty) == (@terms == 0), "must be empty exactly if it has no terms"
+  claim if @kind is :negative_zero { @finite_sum.holds_at_most(0) }, "must hold nothing if it's -0"
+
+// Every field is saved as it is. A total that breaks one of the claims above is refused.
+pub Total is Json, Bytes
 
 // Returns a total with no terms, which reads 0.
 pub fn Total.new() -> Total {
