@@ -16,15 +16,15 @@ must terminate
 
 part src/arithmetic, src/integers, src/reading, src/printing, src/csv_cells
 part src/roots, src/exponentials, src/logarithms, src/trigonometry
-part src/inverse_trigonometry, src/totals, src/lists, proofs/slopes
+part src/inverse_trigonometry, src/totals, src/lists, src/tallies, proofs/slopes
 
-import big { Integer }
+import big { Integer, power }
 import bytes { Bytes }
 import csv
 import format { Reader, Writer }
 import json { Json }
 import ./src/constants { inverse_factorial, nearest, pieces }
-import ./src/fixed_point { FixedPoint, unit_exponent }
+import ./src/fixed_point { FixedPoint, steps, unit_exponent }
 import ./src/pair { Pair, fast_two_sum, is_within, polynomial, two_product, two_sum }
 import ./src/ratio { Exponent, Positive, Ratio, fraction }
 import ./src/whole_floats { two_to_53, two_to_64 }

@@ -5,11 +5,21 @@ part of doubledouble
 
 // The exact sum, rounded once. It's what a Total that took the items would read, so an empty list
 // gives 0.
-pub fn DoubleDouble.sum<T: Term>(items: [T]) -> DoubleDouble { total_of(items).value() }
+pub fn DoubleDouble.sum<T: Term>(items: [T]) -> DoubleDouble {
+  claim items_tally(items).gives(result, 1)
+
+  total_of(items).value()
+}
 
 // The exact mean, rounded once. Zeros, infinities and NaN come out as they do in `sum`, but an
 // empty list gives NaN.
 pub fn DoubleDouble.mean<T: Term>(items: [T]) -> DoubleDouble {
+  claim if items.is_empty() {
+    result.is_nan()
+  } else {
+    items_tally(items).gives(result, items.size)
+  }
+
   if items.is_empty() { return DoubleDouble.from_float(F64.nan()) }
   total_of(items).divided_by(items.size)
 }
@@ -37,20 +47,40 @@ pub LengthsDiffer is Shown {
 // The exact sum of each a[i] * b[i], rounded once. It's what a Total that took those products would
 // read. One list may be of floats and the other of double-doubles.
 pub fn DoubleDouble.dot<A: Term, B: Term>(a: [A], b: [B]) -> DoubleDouble fails LengthsDiffer {
+  claim if a.size == b.size {
+    succeeds and products_tally(a, b, a.size).gives(result, 1)
+  } else {
+    fails LengthsDiffer { first: a.size, second: b.size }
+  }
+
   if a.size != b.size { fail LengthsDiffer { first: a.size, second: b.size } }
   total_of_products(a, b).value()
 }
 
 fn total_of<T: Term>(items: [T]) -> Total {
+  claim result.tally() == items_tally(items)
+
   var total = Total.new()
-  for item in items { total.add(item) }
+  for i, item in items {
+    invariant total.terms == i and total.tally() == items_tally(items[..i])
+
+    total.add(item)
+  }
+
   total
 }
 
 fn total_of_products<A: Term, B: Term>(a: [A], b: [B]) -> Total {
   proved require a.size == b.size
 
+  claim result.tally() == products_tally(a, b, a.size)
+
   var total = Total.new()
-  for i in 0..a.size { total.add_product(a[i], b[i]) }
+  for i in 0..a.size {
+    invariant total.terms == i and total.tally() == products_tally(a, b, i)
+
+    total.add_product(a[i], b[i])
+  }
+
   total
 }

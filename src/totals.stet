@@ -30,12 +30,18 @@ pub Total is Json, Bytes
 
 // Returns a total with no terms, which reads 0.
 pub fn Total.new() -> Total {
+  claim result.holds(tally_of_all([]))
+
   Total { terms: 0, kind: :empty, finite_sum: FixedPoint.new() }
 }
 
 // Adds a float or a double-double. Exact.
 pub fn Total.add<T: Term>(edit self, term: T) {
+  claim @holds((old self).tally().plus(term_tally(term.widened())))
+
   x = term.widened()
+  proof fixed_point.zero_has_no_steps(x.low)
+  proof fixed_point.zero_has_no_steps(x.high)
   if not @count_in(1, kind_of(x.high)) or not x.is_finite() { return }
   @finite_sum.add_float(x.high)
   if x.low != 0.0 { @finite_sum.add_float(x.low) }
@@ -44,7 +50,11 @@ pub fn Total.add<T: Term>(edit self, term: T) {
 // Adds a * b as one term, where each is a float or a double-double. Exact, even if the product is
 // out of range. A product with an infinity, a NaN or a zero in it is what it would be for floats.
 pub fn Total.add_product<A: Term, B: Term>(edit self, a: A, b: B) {
+  claim @holds((old self).tally().plus(product_tally(a.widened(), b.widened())))
+
   (x, y) = (a.widened(), b.widened())
+  proof fixed_point.zero_has_no_steps(x.low)
+  proof fixed_point.zero_has_no_steps(y.low)
   is_ordinary_product = is_ordinary(x.high) and is_ordinary(y.high)
   kind = if is_ordinary_product { Kind.finite } else { kind_of(x.high * y.high) }
   if not @count_in(1, kind) or not is_ordinary_product { return }
@@ -56,6 +66,8 @@ pub fn Total.add_product<A: Term, B: Term>(edit self, a: A, b: B) {
 
 // Adds all the terms that another total holds. Exact.
 pub fn Total.add_total(edit self, other: Total) {
+  claim @holds((old self).tally().plus(other.tally()))
+
   if @count_in(other.terms, other.kind) { @finite_sum.add(other.finite_sum) }
 }
 
@@ -63,6 +75,8 @@ pub fn Total.add_total(edit self, other: Total) {
 //
 // The limit is on the count, because one on the size of the sum would depend on the order.
 inline fn Total.count_in(edit self, terms: TermCount, kind: Kind) -> Bool {
+  proved require (kind is :empty) == (terms == 0)
+
   if terms > max_terms - @terms {
     @kind = :nan
     return false
@@ -78,12 +92,18 @@ inline fn Total.count_in(edit self, terms: TermCount, kind: Kind) -> Bool {
 //
 // A NaN term gives NaN, and so do infinite terms of both signs. Otherwise an infinite term gives
 // that infinity. A sum of exactly zero is 0, unless there are terms and all of them are -0.
-pub fn Total.value(self) -> DoubleDouble { @divided_by(1) }
+pub fn Total.value(self) -> DoubleDouble {
+  claim @tally().gives(result, 1)
+
+  @divided_by(1)
+}
 
 fn Total.divided_by(self, divisor: Positive) -> DoubleDouble {
+  claim @tally().gives(result, divisor)
+
   match @kind {
     :empty => zero
-    :negative_zero => zero.neg()
+    :negative_zero => DoubleDouble.from_float(-0.0)
     :finite => nearest_to_units(@finite_sum.to_integer(), divisor)
     :infinity => DoubleDouble.from_float(F64.infinity())
     :negative_infinity => DoubleDouble.from_float(-F64.infinity())
