@@ -16,7 +16,8 @@ must terminate
 
 part src/arithmetic, src/integers, src/reading, src/printing, src/csv_cells
 part src/roots, src/exponentials, src/logarithms, src/trigonometry
-part src/inverse_trigonometry, src/totals, src/lists, src/tallies, proofs/slopes
+part src/inverse_trigonometry, src/totals, src/lists, src/tallies
+part proofs/orders, proofs/slopes
 
 import big { Integer, power }
 import bytes { Bytes }
