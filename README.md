@@ -56,6 +56,54 @@ There are also `zero`, `one`, `max_angle`, `is_finite` and `is_nan`. Apart from 
 
 The times are from bench/main.stet on one Xeon core, where an F64's `exp` or `sin` takes about 10 ns. Products use a fused multiply-add, so they're slower where there's no instruction for it, as in JavaScript and Wasm.
 
+## Long sums
+Adding one term at a time rounds at each step, so the answer depends on the order. These keep the exact sum and round only the answer, so the same terms always give the very same number. Each list may be of floats or of double-doubles, and so may each term and factor. *Rounded once* means that the answer is what `parse` reads from the exact answer's digits, which is within 1e-32.
+
+| Operation | Error at most | Time for each float | For each double-double |
+|-|-|-|-|
+| `DoubleDouble.sum(items)`, `DoubleDouble.mean(items)` | rounded once | 13 ns | 22 ns |
+| `DoubleDouble.dot(a, b)` | rounded once | 22 ns | 55 ns, or 35 ns with a float |
+| `DoubleDouble.norm(items)` | 5e-32 | 20 ns | 55 ns |
+| `total.add(x)` | exact | 13 ns | 22 ns |
+| `total.add_product(a, b)` | exact | 22 ns | 55 ns, or 35 ns with a float |
+| `total.add_total(other)` | exact | 100 ns in all | the same |
+| `total.value()` | rounded once | 1.5 µs in all | the same |
+
+So ten million floats take 0.1 to 0.25 s, as bench/sums.stet shows. Each call on a list also takes one reading, or about 4 µs for a norm, so `add` and `mul` are quicker for a few terms.
+
+A `Total` is for terms that don't fit in memory, or that are split among cores or runs. It always takes about a kilobyte, and reading it doesn't change it. It's exact for `max_terms`, which is 10^18, counting those from other totals, and reads NaN past that. It can be saved as JSON or bytes, and a malformed one is refused.
+
+```stet
+import json { Json }
+import local/doubledouble { DoubleDouble, Total }
+
+data Checkpoint is Json { step: Int, force: Total }
+
+fn main() {
+  // Each part could be built on its own core.
+  var first = Total.new(), second = Total.new()
+  for x in [1e40, 1.0] { first.add(x) }
+  second.add(DoubleDouble.parse("0.1"))
+  second.add_product(-2.0, 5e39)
+
+  // One is saved, and carries on later.
+  saved = json.encode(Checkpoint { step: 1, force: first })
+  var whole = json.decode<Checkpoint>(saved).force
+  whole.add_total(second)
+  Console.print(whole.value().to_fixed(30))  // 1.100000000000000000000000000000
+
+  // `dot` fails with LengthsDiffer, which has both lengths, unless they're the same.
+  Console.print("{DoubleDouble.dot([1e200, 1e200, 3.0], [1e200, -1e200, 0.5])}")  // 1.5
+}
+```
+
+- Only the answer can overflow, to an infinity of its sign, or underflow, to a zero of its sign. A total that's too large comes back into range if later terms cancel.
+- A product with an infinity, a NaN or a zero in it is what it would be for floats.
+- A NaN term gives NaN, and so do infinite terms of both signs. Otherwise an infinite term gives that infinity.
+- An exact answer of zero is 0, unless there are terms and all of them are -0.
+- A norm is NaN if any item is, and otherwise Infinity if any item is infinite. It's never -0.
+- With no terms, a mean is NaN and the others are 0.
+
 ## What's proved, checked and tested
 **Proved,** assuming the claims of Stet's `std` and `big`:
 - Every 64-bit integer, signed or unsigned, converts in and back out unchanged. The proof reads a float of 2^53 or more by its bits. That those bits stand for the same integer in float arithmetic is only tested.
@@ -64,6 +112,10 @@ The times are from bench/main.stet on one Xeon core, where an F64's `exp` or `si
 - The text of that report is at most 120 characters long. What it says is only tested.
 - `parse` accepts exactly the texts that `Str.to_float` does. The value that it reads is only tested.
 - `add`, `sub`, `mul`, `div` and their `_float` forms never turn an infinity or NaN into a finite number, except by dividing by an infinity. Dividing by zero never gives a finite number, and the square root of a negative number is NaN.
+- A total holds the exact sum of up to 10^18 terms, with each float taken at the value that IEEE 754 gives its bits, and reads NaN past that. A reading, a sum, a mean or a dot product passes that exact sum to one rounding step, and follows the rules above for infinite, NaN and -0 terms. That the step rounds correctly is only tested.
+- Those four give the very same answer for the same terms, whatever their order and however they're shared among totals. For a norm that's only tested.
+- `dot` fails exactly when the lengths differ, and gives both.
+- A total that's saved as JSON or bytes loads as the very same total. No total that loads can make a later step overflow its integers.
 - The remainder that's worked out for each series is small, as this table shows. It's only tested that it's the right remainder, that it's what the series is given, and that the series is accurate up to that size.
 
 | Series | Size at most | Where the proof stops |
@@ -79,6 +131,7 @@ The times are from bench/main.stet on one Xeon core, where an F64's `exp` or `si
   - The bounds for arithmetic and `sqrt` also follow from error analyses on paper (see src/pair.stet).
   - Those for `cbrt` and the elementary functions are measured. The worst error seen is 62% of its bound, and a test fails if its search gets past two thirds. `cbrt` also relies on the accuracy of `F64.cbrt`.
 - Comparing, `from_sum`, `ldexp`, rounding to a whole number, and `to_int` or `to_u64` of a number that didn't come from an integer are exact.
+- A sum, a mean, a dot product or a total rounds as `parse` does, including overflow, underflow and ties. The tests write out the exact answer's digits and read them. A norm's bound and its special cases are only tested too, and so is which saved totals are refused.
 - Printed digits are correctly rounded, and a number that's printed or saved reads back as the same number, including the sign of a zero.
 - The report of an angle gives its leading float, and never names an accepted angle as the refused one.
 - An overflow gives an infinity, though an answer within its error bound of the largest number may go either way. Apart from what's proved above, zeros, infinities and NaN come out of each calculation as they do for an F64.

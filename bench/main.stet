@@ -1,5 +1,5 @@
 // Times each operation, beside a few of F64's for scale.
-import doubledouble { DoubleDouble, pi }
+import doubledouble { DoubleDouble, Total, pi }
 import random
 import extra/timing
 
@@ -12,6 +12,8 @@ fn main() {
   ints = List.filled_by(1024, _ => Int.wrap(rng.next()) >> rng.below(20))
   integers = timing.inputs(ints)
   wholes = timing.inputs(ints.map(DoubleDouble.from_int))
+  triples = timing.inputs(List.filled_by(numbers.size - 2, i => copy numbers[i..i + 3]))
+  totals = timing.inputs(numbers.first_items(16).map(total_of_square))
   texts = timing.inputs(numbers.map(x => "{x}"))
 
   report = timing.run(timing.Options { time_per_case: 200ms }, (edit bench) => {
@@ -33,9 +35,18 @@ fn main() {
     bench.time("parse", texts, text => DoubleDouble.parse(text))
     bench.time("print", xs, x => "{x}")
     bench.time("to_scientific", xs, x => x.to_scientific(31))
+    bench.time("sum of three", triples, items => DoubleDouble.sum(items))
+    bench.time("norm of three", triples, items => DoubleDouble.norm(items))
+    bench.time("read a total", totals, total => total.value())
     bench.time("F64 exp", xs, x => x.high.exp())
     bench.time("F64 sin", xs, x => x.high.sin())
   })
 
   Console.print(report.text())
+}
+
+fn total_of_square(x: DoubleDouble) -> Total {
+  var total = Total.new()
+  total.add_product(x, x)
+  total
 }

@@ -14,6 +14,13 @@ fn main() {
     total.value()
   })
 
+  time("a million totals", () => {
+    var part = Total.new(), whole = Total.new()
+    part.add(0.1)
+    for _ in 0..1_000_000 { whole.add_total(part) }
+    whole.value()
+  })
+
   numbers = floats.map(x => DoubleDouble.from_sum(x, x.ldexp(-60)))
   time("sum of double-doubles", () => DoubleDouble.sum(numbers))
   time("norm of double-doubles", () => DoubleDouble.norm(numbers))
