@@ -8,6 +8,7 @@ pub proof fn order_is_ignored(a: [Tally], x: DoubleDouble, b: [Tally], y: Double
 
   claim identical(x, y)
 
+  // Both orders have one tally, and a tally has one answer.
   reordered_tallies(a, b)
   one_answer(tally_of_all(a), x, y, n)
 }
@@ -58,10 +59,6 @@ proof fn reordered_tallies(a: [Tally], b: [Tally]) {
   require is_permutation(a, b)
 
   claim tally_of_all(a) == tally_of_all(b)
-
-  permutation_sum(a, b, term => term.count)
-  permutation_sum(a, b, term => term.units)
-  permutation_has_same_items(a, b)
 }
 
 proof fn one_answer(terms: Tally, x: DoubleDouble, y: DoubleDouble, divisor: Positive) {

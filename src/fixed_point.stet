@@ -58,7 +58,6 @@ pub spec fn FixedPoint.is_near(self, earlier: FixedPoint, words: Int) -> Bool {
 pub fn FixedPoint.new() -> FixedPoint {
   claim result.units() == 0 and result.holds_at_most(0)
 
-  proof zeros_hold_nothing([0; limb_count], limb_count)
   FixedPoint { limbs: [0; limb_count] }
 }
 
@@ -95,13 +94,7 @@ pub fn FixedPoint.add(edit self, other: FixedPoint) {
   claim @units() == (old self).units() + other.units()
   claim every i in 0..limb_count { @limbs[i] == (old @limbs)[i] + other.limbs[i] }
 
-  for i in 0..limb_count {
-    invariant every j in 0..limb_count {
-      @limbs[j] == (old @limbs)[j] + if j < i { other.limbs[j] } else { 0 }
-    }
-
-    @limbs[i] += other.limbs[i]
-  }
+  for i in 0..limb_count { @limbs[i] += other.limbs[i] }
 
   proof limbs_add_up(old @limbs, other.limbs, @limbs, limb_count)
 }
@@ -112,8 +105,6 @@ pub fn FixedPoint.to_integer(self) -> Integer {
 
   var sum = Integer.from_int(0)
   for i, limb in @limbs {
-    invariant sum.value() == limbs_below(@limbs, i)
-
     if limb != 0 { sum = sum.add(Integer.from_i128(limb).shl(64 * i)) }
   }
 

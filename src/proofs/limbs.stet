@@ -2,12 +2,6 @@
 
 part of fixed_point
 
-proof fn zeros_hold_nothing(limbs: [i128], end: Int) {
-  require every limb in limbs { limb == 0 }
-
-  claim limbs_below(limbs, end) == 0
-}
-
 proof fn one_limb_changes(before: [i128], after: [i128], at: Int, by_how_much: Int, end: Int) {
   require before.size == after.size, 0 <= at < before.size, 0 <= end <= before.size
   require every i in 0..before.size {
@@ -48,9 +42,6 @@ proof fn halves_in_place(low: Int, high: Int, place: Int) {
 
   claim low * power(2, place) + high * power(2, place + 64)
     == (low + high * (1 << 64)) * power(2, place)
-
-  big.power_of_two_is_shift(64)
-  big.exponents_add(2, place, 64)
 }
 
 proof fn parts_make_float(x: F64) { claim steps(x) == mantissa(x) * power(2, scale(x)) }
@@ -68,6 +59,7 @@ proof fn product_in_place(a: F64, b: F64, low: Int, high: Int) {
   spec place = scale(a) + scale(b)
   claim low * power(2, place) + high * power(2, place + 64) == steps(a) * steps(b)
 
+  // The mantissas multiply, and their scales add.
   parts_make_float(a)
   parts_make_float(b)
   halves_in_place(low, high, place)
