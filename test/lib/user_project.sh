@@ -33,8 +33,11 @@ expect_each_to_ship() {
     (
       enter_new_project "$(realpath "$program")" || exit
 
-      # Stet has any program record a saved type of its own before it's released.
-      if grep -q '^data .* is .*Bytes' src/main.stet; then quietly stet accept || exit; fi
+      # Stet has such a program record what it saves as bytes, whichever packages it uses.
+      if grep -q '^import bytes' src/main.stet && grep -q '^data .* is ' src/main.stet; then
+        quietly stet accept || exit
+      fi
+
       expect_build_and_release
     ) || { echo "FAILED: $(basename "$program")"; status=1; }
   done
