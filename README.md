@@ -104,6 +104,11 @@ fn main() {
 - A norm is NaN if any item is, and otherwise Infinity if any item is infinite. It's never -0.
 - With no terms, a mean is NaN and the others are 0.
 
+## Taking a newer version
+Run the same `stet add` again. Totals and numbers that you saved before still load.
+
+If `stet accept` recorded a type of yours that holds a `Total`, and did so with the first version that had totals, your next check stops with `old-bytes`. The test for a malformed total has been reworded since then, and Stet can't compare the two wordings. They accept just the same totals, so run `stet accept saved:same` once, and commit saved/. That vouches for all of your saved types, so do it before you change any of them.
+
 ## What's proved, checked and tested
 **Proved,** assuming the claims of Stet's `std` and `big`:
 - Every 64-bit integer, signed or unsigned, converts in and back out unchanged. The proof reads a float of 2^53 or more by its bits. That those bits stand for the same integer in float arithmetic is only tested.

@@ -44,8 +44,10 @@ pub proof fn zero_has_no_steps(x: F64) {
 
 // Whether each limb is no larger than adding that many words could have made it. A float adds one
 // word, and a product of floats adds two.
+//
+// This runs when a total is loaded, so its arithmetic has to fit an i128 for any Int.
 pub spec fn FixedPoint.holds_at_most(self, words: Int) -> Bool {
-  every i in 0..limb_count { -(words << 64) <= @limbs[i] <= words << 64 }
+  every i in 0..limb_count { -words * (1 << 64) <= @limbs[i] <= words * (1 << 64) }
 }
 
 // Whether each limb differs from an earlier one by no more than that many words.
