@@ -71,6 +71,9 @@ fn total_of<T: Term>(items: [T]) -> Total {
 }
 
 fn total_of_products<A: Term, B: Term>(a: [A], b: [B]) -> Total {
+  // A user's release proves the guards of generic code itself, and only the plain one tells it that
+  // `b[i]` is in range.
+  require a.size == b.size
   proved require a.size == b.size
 
   claim result.tally() == products_tally(a, b, a.size)
