@@ -64,7 +64,10 @@ pub fn FixedPoint.new() -> FixedPoint {
 }
 
 // Adds a finite float.
-pub inline fn FixedPoint.add_float(edit self, x: F64) {
+//
+// Neither this nor `add_product` may be `inline`. It takes claims to show that a limb can't
+// overflow, and a user's release doesn't use those for a guard in generic code, such as Total.add.
+pub fn FixedPoint.add_float(edit self, x: F64) {
   proved require @holds_at_most(most_words - 1)
 
   claim @units() == (old self).units() + steps(x) * power(2, 1074)
@@ -75,7 +78,7 @@ pub inline fn FixedPoint.add_float(edit self, x: F64) {
 }
 
 // Adds the product of two finite floats.
-pub inline fn FixedPoint.add_product(edit self, a: F64, b: F64) {
+pub fn FixedPoint.add_product(edit self, a: F64, b: F64) {
   proved require @holds_at_most(most_words - 2)
 
   claim @units() == (old self).units() + steps(a) * steps(b)
