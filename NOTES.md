@@ -14,6 +14,9 @@ None.
 8. The same terms give the very same answer, whatever their order, and however they're shared among totals.
 9. A sum, a mean, a dot product or a total is the exact answer, rounded once. That's the number that `parse` reads from the exact answer's decimal text.
 10. Saving and loading a total changes no later answer.
+11. A program in a project of its own can use any documented operations, alone or together, and be built and released.
+12. Each example in README.md, copied into a new project, builds, releases, and prints what it shows.
+13. A total that an earlier version saved still loads. If a program that has recorded its saved types needs a step to take a newer version, README.md gives it.
 
 ## Other rules
 - An angle is too large to reduce accurately if its size is over 1e15 radians. Past that, the rounding of the angle alone leaves its sine with no more correct digits than an ordinary float has.

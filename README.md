@@ -104,6 +104,11 @@ fn main() {
 - A norm is NaN if any item is, and otherwise Infinity if any item is infinite. It's never -0.
 - With no terms, a mean is NaN and the others are 0.
 
+## Releasing your program
+`stet build` and `stet release` need no options. The first release proves some of this package's claims again, which can take a minute. As for any saved type, a program that saves numbers or totals as bytes may be asked to run `stet accept` first.
+
+Your own code can say `must only panic explicitly`. It can't say `must not panic` and call most of this package, since Stet doesn't use the package's proofs for that line.
+
 ## Taking a newer version
 Run the same `stet add` again. Totals and numbers that you saved before still load.
 
@@ -137,6 +142,7 @@ If `stet accept` recorded a type of yours that holds a `Total`, and did so with 
   - Those for `cbrt` and the elementary functions are measured. The worst error seen is 62% of its bound, and a test fails if its search gets past two thirds. `cbrt` also relies on the accuracy of `F64.cbrt`.
 - Comparing, `from_sum`, `ldexp`, rounding to a whole number, and `to_int` or `to_u64` of a number that didn't come from an integer are exact.
 - A sum, a mean, a dot product or a total rounds as `parse` does, including overflow, underflow and ties. The tests write out the exact answer's digits and read them. A norm's bound and its special cases are only tested too, and so is which saved totals are refused.
+- A project of its own can build and release each example here, and a program that uses every operation, and can take a newer version by the step above. `stet test --scripts` tries those, and slow/each_operation_alone.sh tries each operation by itself.
 - Printed digits are correctly rounded, and a number that's printed or saved reads back as the same number, including the sign of a zero.
 - The report of an angle gives its leading float, and never names an accepted angle as the refused one.
 - An overflow gives an infinity, though an answer within its error bound of the largest number may go either way. Apart from what's proved above, zeros, infinities and NaN come out of each calculation as they do for an F64.
