@@ -1,7 +1,7 @@
 # Notes
 
 ## Open questions
-None.
+- **Should an angle over 1e15 radians be wrapped?** The ticket for `wrap_angle` says "however many turns", but rule 3 says that such an angle is reported, and the ticket doesn't name that rule. So `wrap_angle` reports it, as `sin` does. If it gave an answer, the sine of that answer would be the meaningless one that SPEC.md rules out. To wrap every finite angle, rule 3 would need an exception.
 
 ## Rules that must always hold
 1. Every 64-bit integer, signed or unsigned, converts in and back out unchanged.
@@ -17,6 +17,8 @@ None.
 11. A program in a project of its own can use any documented operations, alone or together, and be built and released.
 12. Each example in README.md, copied into a new project, builds, releases, and prints what it shows.
 13. A total that an earlier version saved still loads. If a program that has recorded its saved types needs a step to take a newer version, README.md gives it.
+14. A wrapped angle is never outside the range from `-pi` to `pi`, so wrapping it again changes nothing.
+15. A wrapped angle points the same way as the angle that was given, to within its documented error.
 
 ## Other rules
 - An angle is too large to reduce accurately if its size is over 1e15 radians. Past that, the rounding of the angle alone leaves its sine with no more correct digits than an ordinary float has.
