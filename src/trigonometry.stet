@@ -1,5 +1,5 @@
-// Sines, cosines and tangents. An angle is split into quarter turns, a step from a table and a
-// small remainder, whose sine and cosine are short Taylor series.
+// Sines, cosines, tangents and wrapped angles. An angle is split into quarter turns, a step from a
+// table and a small remainder, whose sine and cosine are short Taylor series.
 
 part of doubledouble
 
@@ -89,6 +89,25 @@ pub fn DoubleDouble.tan(self) -> DoubleDouble fails AngleTooLarge {
   sine.div(cosine)
 }
 
+// Returns the angle that points the same way and lies from -pi to pi. One that's already there,
+// either end included, comes back unchanged. Any other loses the whole number of true turns that
+// leaves it nearest to zero. Relative error at most 2e-31, even if the answer is tiny, with the
+// same range as `sin`.
+pub fn DoubleDouble.wrap_angle(self) -> DoubleDouble fails AngleTooLarge {
+  if @is_nan() or is_wrapped(self) { return self }
+  check_size(self)
+  (quarters, rough) = without_quarter_turns(self)
+  rest = if is_accurate(rough, quarters) { rough } else { exactly_without(self, quarters) }
+
+  // The quarters that don't make a whole turn go back on. Two of them could go either way, so they
+  // oppose the rest. Scaling by so few is exact.
+  spare = ((Int(quarters) + 1) & 3) - 1
+  kept = if spare == 2 and rest.high > 0.0 { -2 } else { spare }
+  from_pair(rest.add(half_pi.pair().times_power(F64(kept))))
+}
+
+inline fn is_wrapped(angle: DoubleDouble) -> Bool { pi.neg() <= angle <= pi }
+
 // A position in `step_waves`.
 type AngleStep = Int where 0 <= it <= 2 * last_angle_step
 
@@ -98,11 +117,9 @@ data Angle { quarters: u8, step: AngleStep, sin_r: Pair, cos_r_minus_one: Pair }
 inline fn split_angle(angle: DoubleDouble) -> Angle fails AngleTooLarge {
   proved require not angle.is_nan()
 
-  if angle > max_angle or angle < max_angle.neg() { fail AngleTooLarge { angle } }
+  check_size(angle)
   (quarters, rest) = without_quarter_turns(angle)
-
-  // The rest can be off by quarters * 2^-210, which matters for an angle such as `pi` itself.
-  (step, r) = if rest.high.abs() >= quarters.abs() * 1e-30 {
+  (step, r) = if is_accurate(rest, quarters) {
     without_angle_steps(rest)
   } else {
     (last_angle_step, exactly_without(angle, quarters))
@@ -110,6 +127,16 @@ inline fn split_angle(angle: DoubleDouble) -> Angle fails AngleTooLarge {
 
   (sin_r, cos_r_minus_one) = waves_near_zero(r)
   Angle { quarters: u8(Int(quarters) & 3), step, sin_r, cos_r_minus_one }
+}
+
+inline fn check_size(angle: DoubleDouble) fails AngleTooLarge {
+  if angle > max_angle or angle < max_angle.neg() { fail AngleTooLarge { angle } }
+}
+
+// What `without_quarter_turns` leaves can be off by quarters * 2^-210, which matters for an angle
+// such as `pi` itself.
+inline fn is_accurate(rest: Pair, quarters: F64) -> Bool {
+  rest.high.abs() >= quarters.abs() * 1e-30
 }
 
 // Returns a whole count, and angle - count * π/2.

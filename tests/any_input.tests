@@ -7,7 +7,7 @@ fn answers_for_one(x: DoubleDouble) -> List<DoubleDouble> {
   var answers: List<DoubleDouble> = [x.neg(), x.abs(), x.floor(), x.ceil(), x.trunc(), x.round()]
   answers.extend([x.sqrt(), x.cbrt(), x.powi(3), x.powi(-2), x.ldexp(-1000), x.exp(), x.expm1()])
   answers.extend([x.ln(), x.log1p(), x.log2(), x.log10(), x.asin(), x.acos(), x.atan()])
-  if not (x.abs() > max_angle) { answers.extend([x.sin(), x.cos(), x.tan()]) }
+  if not (x.abs() > max_angle) { answers.extend([x.sin(), x.cos(), x.tan(), x.wrap_angle()]) }
   answers
 }
 

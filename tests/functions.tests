@@ -65,6 +65,12 @@ pub const true_pi: Real = decimal(
   "3.14159265358979323846264338327950288419716939937510582097494459230781640628620899862803482534"
 )
 
+// Takes off the whole number of turns that leaves the angle nearest to zero.
+pub fn wrap_angle(x: Real) -> Real {
+  turn = true_pi.scaled(1)
+  x.sub(x.div(turn).add(float(0.5)).floor().mul(turn))
+}
+
 pub fn sin(x: Real) -> Real {
   half_turns = x.div(true_pi).add(float(0.5)).floor()
   r = x.sub(half_turns.mul(true_pi)).shortened()

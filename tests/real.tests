@@ -60,6 +60,11 @@ pub fn Real.to_float(self) -> F64 {
   F64(short.whole.to_int() else panic("62 bits fit in an Int")).ldexp(short.exponent)
 }
 
+pub fn closest_to(x: Real) -> DoubleDouble {
+  high = x.to_float()
+  DoubleDouble.from_sum(high, x.sub(float(high)).to_float())
+}
+
 // Returns the relative error of an answer, as the documentation defines it: after the absolute
 // error that's allowed for underflow. An infinity stands for any number that overflows.
 pub fn error(answer: DoubleDouble, truth: Real) -> F64 {

@@ -1,7 +1,7 @@
 import doubledouble { AngleTooLarge, DoubleDouble, half_pi, max_angle, one, pi, tau, zero }
 import random
 import ./functions { cos, sin, true_pi }
-import ./real { Real, decimal, error, exact, float, integer }
+import ./real { closest_to, decimal, error, exact, integer }
 import ./samples { draw, draw_around, infinity, is_like, largest, nan, number }
 
 fn expect_accurate(x: DoubleDouble) {
@@ -28,11 +28,6 @@ test "the bounds hold at each table entry, and halfway between two" {
   for n in 0..=410 { expect_accurate(draw_around(edit rng, F64(n) / 256.0)) }
 }
 
-fn closest_to(x: Real) -> DoubleDouble {
-  high = x.to_float()
-  DoubleDouble.from_sum(high, x.sub(float(high)).to_float())
-}
-
 test "the bounds hold at and beside multiples of a quarter turn" (seed: u64) {
   var rng = random.new(seed)
   quarters = 1 + (rng.below(636_000_000_000_000) >> rng.below(50))
@@ -51,14 +46,16 @@ test "an angle at the limit has a sine, and anything larger is reported" {
   expect angle.cos() fails AngleTooLarge { .. }
   expect angle.sin_cos() fails AngleTooLarge { .. }
   expect angle.tan() fails AngleTooLarge { .. }
+  expect angle.wrap_angle() fails AngleTooLarge { .. }
 }
 
-// Returns the report that sin, cos, tan and sin_cos all give.
+// Returns the report that sin, cos, tan, sin_cos and wrap_angle all give.
 fn report(angle: DoubleDouble) -> Text {
   text = "{angle.sin()}" catch problem { "{problem}" }
   expect ("{angle.cos()}" catch problem { "{problem}" }) == text
   expect ("{angle.tan()}" catch problem { "{problem}" }) == text
   expect ("{angle.sin_cos()}" catch problem { "{problem}" }) == text
+  expect ("{angle.wrap_angle()}" catch problem { "{problem}" }) == text
   text
 }
 

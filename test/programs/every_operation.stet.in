@@ -92,6 +92,7 @@ fn main() {
   Console.print(x.acos().to_fixed(25))  // 1.0471975511965977461542145
   Console.print(x.sin_cos().1.to_fixed(25))  // 0.8775825618903727161162816
   Console.print(x.atan2(y).to_fixed(25))  // 0.1651486774146268382791283
+  Console.print(y.add_float(4.0).wrap_angle().to_fixed(25))  // 0.7168146928204135230747132
   Console.print(sine_or_report(y.mul_float(1e20)))  // an angle of 300000000000000000000 radians is too large to reduce accurately (the limit is 1000000000000000)
 
   Console.print(DoubleDouble.parse("0.1").to_fixed(25))  // 0.1000000000000000000000000
