@@ -2,7 +2,7 @@
 // function is weakest.
 import doubledouble { DoubleDouble, half_pi, ln_2, one }
 import random { Rng }
-import ./functions { acos, asin, atan, atan2, cos, exp, expm1, ln, log1p, root, sin }
+import ./functions { acos, asin, atan, atan2, cos, exp, expm1, ln, log1p, root, sin, wrap_angle }
 import ./real { Real, error, exact, integer }
 import ./search { Arguments, Worst, draw_hard, with_large_correction, worst_case }
 
@@ -19,6 +19,7 @@ table Function | bound: F64 {
   sin          | 2e-31
   cos          | 2e-31
   tan          | 4e-31
+  wrap_angle   | 2e-31
   atan         | 3e-31
   atan2        | 3e-31
   asin         | 4e-31
@@ -44,6 +45,7 @@ fn Function.error_at(self, arguments: Arguments) -> F64 {
     :sin => error(x.sin(), sin(value)) catch _ { 0.0 }
     :cos => error(x.cos(), cos(value)) catch _ { 0.0 }
     :tan => error(x.tan(), sin(value).div(cos(value))) catch _ { 0.0 }
+    :wrap_angle => error(x.wrap_angle(), wrap_angle(value)) catch _ { 0.0 }
     :atan => error(x.atan(), atan(value))
     :atan2 => error(x.atan2(arguments[1]), atan2(value, exact(arguments[1])))
     :asin => if x.abs() < one { error(x.asin(), asin(value)) } else { 0.0 }
@@ -68,6 +70,7 @@ fn Function.draw(self, edit rng: Rng) -> Arguments {
       [x, draw_hard(edit rng, -2, 6).div(x.ln())]
     }
     :sin | :cos | :tan => [draw_angle(edit rng)]
+    :wrap_angle => [draw_turns(edit rng)]
     :atan | :asin | :acos => [draw_slope(edit rng)]
     :atan2 => {
       run = draw_hard(edit rng, 0, 0)
@@ -103,6 +106,15 @@ fn draw_ln_offset(edit rng: Rng) -> DoubleDouble { draw_between(edit rng, 1.0 / 
 fn draw_angle(edit rng: Rng) -> DoubleDouble {
   quarters = draw_count(edit rng, if rng.chance(0.5) { 4 } else { 636_000_000_000_000 })
   draw_between(edit rng, 1.0 / 128.0, 101).add(half_pi.mul_float(F64(quarters)))
+}
+
+// Returns an angle that's usually almost halfway between two multiples of a quarter turn, where the
+// quarters that are put back cancel most. Among the largest, the count can be the further of the
+// two.
+fn draw_turns(edit rng: Rng) -> DoubleDouble {
+  most = 636_000_000_000_000
+  quarters = if rng.chance(0.5) { draw_count(edit rng, most) } else { rng.below(most) }
+  draw_between(edit rng, half_pi.high, 1).add(half_pi.mul_float(F64(quarters)))
 }
 
 fn draw_slope(edit rng: Rng) -> DoubleDouble { draw_between(edit rng, 1.0 / 128.0, 256) }
@@ -142,6 +154,7 @@ const worst_seen: List<(Function, F64, F64)> = [
   (:sin, 0.003960639158045264, -1.098060125548411e-19),
   (:cos, 1.5668747483398862, 6.10111917261238e-17),
   (:tan, 0.003910924989989873, -4.1875603794263557e-19),
+  (:wrap_angle, 428170729621881.4, -0.002222091499512788),
   (:atan, -0.003925789099397548, -1.9115493831939297e-19),
   (:asin, -0.001953726911018641, -2.156131966015807e-19),
   (:acos, 0.9650002740658947, -4.960791737960368e-17),
