@@ -9,6 +9,8 @@ fn main() {
   xs = timing.inputs(numbers)
   pairs = timing.inputs(List.filled_by(numbers.size - 1, i => (numbers[i], numbers[i + 1])))
   fractions = timing.inputs(numbers.map(x => x.div_float(10.0)))
+  angles = timing.inputs(numbers.map(x => x.mul_float(1e12)))
+  multiples = timing.inputs(List.filled_by(1024, i => pi.mul_float(F64(i + 2))))
   ints = List.filled_by(1024, _ => Int.wrap(rng.next()) >> rng.below(20))
   integers = timing.inputs(ints)
   wholes = timing.inputs(ints.map(DoubleDouble.from_int))
@@ -28,6 +30,11 @@ fn main() {
     bench.time("sin", xs, x => x.sin())
     bench.time("sin_cos", xs, x => x.sin_cos())
     bench.time("tan", xs, x => x.tan())
+    bench.time("wrap_angle", xs, x => x.wrap_angle())
+    bench.time("wrap_angle, many turns", angles, x => x.wrap_angle())
+    bench.time("sin, many turns", angles, x => x.sin())
+    bench.time("wrap_angle, multiple of pi", multiples, x => x.wrap_angle())
+    bench.time("sin, multiple of pi", multiples, x => x.sin())
     bench.time("atan2", pairs, ((y, x)) => y.atan2(x))
     bench.time("asin", fractions, x => x.asin())
     bench.time("from_int", integers, n => DoubleDouble.from_int(n))
