@@ -54,6 +54,13 @@ spec fn is_past_limit(high: F64, low: F64) -> Bool {
   high > 1e15 or high < -1e15 or (high == 1e15 and low > 0.0) or (high == -1e15 and low < 0.0)
 }
 
+// Whether high + low is from -pi to pi, also without the code's order or its constant.
+spec fn is_within_pi(high: F64, low: F64) -> Bool {
+  (end_high, end_low) = (3.141592653589793, 1.2246467991473532e-16)
+  outward = if high < 0.0 { -low } else { low }
+  high.abs() < end_high or (high.abs() == end_high and outward <= end_low)
+}
+
 // The sine of an angle in radians. Relative error at most 2e-31, even beside a multiple of π, for
 // angles up to 1e15 in size. A larger one is refused, and NaN gives NaN.
 pub fn DoubleDouble.sin(self) -> DoubleDouble fails AngleTooLarge {
@@ -94,6 +101,10 @@ pub fn DoubleDouble.tan(self) -> DoubleDouble fails AngleTooLarge {
 // leaves it nearest to zero. Relative error at most 2e-31, even if the answer is tiny, with the
 // same range as `sin`.
 pub fn DoubleDouble.wrap_angle(self) -> DoubleDouble fails AngleTooLarge {
+  claim fails == is_past_limit(@high, @low)
+  claim if @is_nan() or is_within_pi(@high, @low) { succeeds and identical(result, self) }
+  claim if succeeds { result.is_nan() or is_within_pi(result.high, result.low) }
+
   if @is_nan() or is_wrapped(self) { return self }
   check_size(self)
   (quarters, rough) = without_quarter_turns(self)
@@ -103,7 +114,17 @@ pub fn DoubleDouble.wrap_angle(self) -> DoubleDouble fails AngleTooLarge {
   // oppose the rest. Scaling by so few is exact.
   spare = ((Int(quarters) + 1) & 3) - 1
   kept = if spare == 2 and rest.high > 0.0 { -2 } else { spare }
-  from_pair(rest.add(half_pi.pair().times_power(F64(kept))))
+  wrapped = from_pair(rest.add(half_pi.pair().times_power(F64(kept))))
+
+  // The prover can't follow the last bits of an answer beside an end. As in from_pair, only a slip
+  // could lead to this NaN.
+  if is_wrapped(wrapped) { wrapped } else { DoubleDouble.from_float(F64.nan()) }
+}
+
+pub proof fn wrapping_again_changes_nothing(angle: DoubleDouble) {
+  require not is_past_limit(angle.high, angle.low)
+
+  claim identical(angle.wrap_angle().wrap_angle(), angle.wrap_angle())
 }
 
 inline fn is_wrapped(angle: DoubleDouble) -> Bool { pi.neg() <= angle <= pi }
