@@ -12,8 +12,9 @@ fn main() {
   Console.print(tenth.exp().to_scientific(25))  // 1.105170918075647624811708e+0
   Console.print(DoubleDouble.from_int(Int.max_value()).add(tenth).to_fixed(1))  // 9223372036854775807.1
 
-  // sin, cos and tan fail with AngleTooLarge past 1e15 radians.
+  // sin, cos, tan and wrap_angle fail with AngleTooLarge past 1e15 radians.
   Console.print(pi.div_float(6.0).sin().to_fixed(30))  // 0.500000000000000000000000000000
+  Console.print(DoubleDouble.from_float(1e12).wrap_angle().to_fixed(28))  // -0.6576247591367864674792517289
 }
 ```
 
@@ -45,6 +46,7 @@ Each bound is on the relative error, against the exact answer for the arguments 
 | `x.pow(y)` | (1 + \|y ln \|x\|\|) × 3e-31, or as `powi` for a whole y from -1024 to 1024 | x > 0, or y is whole | 160 ns |
 | `sin`, `cos`, `sin_cos` | 2e-31 | \|x\| ≤ 1e15, and fails past that | 70 ns |
 | `tan` | 4e-31 | the same | 80 ns |
+| `wrap_angle` | 2e-31, and unchanged from `-pi` to `pi` | \|x\| ≤ 1e15, and fails past that | 30 ns |
 | `atan`, `y.atan2(x)` | 3e-31 | all finite | 80 ns |
 | `asin`, `acos` | 4e-31 | \|x\| ≤ 1 | 110 ns |
 | `parse` | 1e-32 | any number of digits, and fails if it overflows | 600 ns |
@@ -52,9 +54,11 @@ Each bound is on the relative error, against the exact answer for the arguments 
 | `"{x}"`, JSON, CSV and bytes | reads back exactly | all, and -0 keeps its sign | 1.5 µs |
 | `pi`, `half_pi`, `tau`, `e`, `ln_2`, `ln_10` | 1e-32 | | |
 
+`wrap_angle` gives the angle that points the same way and lies from `-pi` to `pi`. One that's already there, either end included, comes back unchanged, and so does NaN. Any other loses the whole number of turns that leaves it nearest to zero, which also settles the end for an angle beside an odd multiple of π. A turn is the true 2π, so `tau` wraps to about 6e-33 and not to 0. The negative of an angle gives the negative of its answer.
+
 There are also `zero`, `one`, `max_angle`, `is_finite` and `is_nan`. Apart from the failures in the table, an overflow or an argument that's out of range gives an infinity or NaN, as it does for an F64.
 
-The times are from bench/main.stet on one Xeon core, where an F64's `exp` or `sin` takes about 10 ns. Products use a fused multiply-add, so they're slower where there's no instruction for it, as in JavaScript and Wasm.
+The times are from bench/main.stet on one Xeon core, where an F64's `exp` or `sin` takes about 10 ns. Products use a fused multiply-add, so they're slower where there's no instruction for it, as in JavaScript and Wasm. For an angle that matches a multiple of π/2 to about 30 digits, `sin`, `cos`, `tan` and `wrap_angle` use exact fractions, and take about 1 µs.
 
 ## Long sums
 Adding one term at a time rounds at each step, so the answer depends on the order. These keep the exact sum and round only the answer, so the same terms always give the very same number. Each list may be of floats or of double-doubles, and so may each term and factor. *Rounded once* means that the answer is what `parse` reads from the exact answer's digits, which is within 1e-32.
@@ -118,8 +122,9 @@ If `stet accept` recorded a type of yours that holds a `Total`, and did so with 
 **Proved,** assuming the claims of Stet's `std` and `big`:
 - Every 64-bit integer, signed or unsigned, converts in and back out unchanged. The proof reads a float of 2^53 or more by its bits. That those bits stand for the same integer in float arithmetic is only tested.
 - No operation panics or runs forever, and so every table's index is in range. The exception is a count of digits: `to_fixed` panics below 0, `to_scientific` panics below 1, and a huge count can run out of memory.
-- `sin`, `cos`, `sin_cos` and `tan` report an angle exactly when its size is over 1e15.
+- `sin`, `cos`, `sin_cos`, `tan` and `wrap_angle` report an angle exactly when its size is over 1e15.
 - The text of that report is at most 120 characters long. What it says is only tested.
+- `wrap_angle` leaves an angle from `-pi` to `pi` just as it is, including the sign of a zero, and gives NaN for NaN.
 - `parse` accepts exactly the texts that `Str.to_float` does. The value that it reads is only tested.
 - `add`, `sub`, `mul`, `div` and their `_float` forms never turn an infinity or NaN into a finite number, except by dividing by an infinity. Dividing by zero never gives a finite number, and the square root of a negative number is NaN.
 - A total holds the exact sum of up to 10^18 terms, with each float taken at the value that IEEE 754 gives its bits, and reads NaN past that. A reading, a sum, a mean or a dot product passes that exact sum to one rounding step, and follows the rules above for infinite, NaN and -0 terms. That the step rounds correctly is only tested.
@@ -136,10 +141,13 @@ If `stet accept` recorded a type of yours that holds a `Total`, and did so with 
 
 **Checked on every call:** the correction never exceeds half a unit in the leading float's last place. Each result that's worked out in floats is checked, and a slip would give NaN and not a panic. It's proved that no number gets past this rule, but that the check never fails is only tested. A converted integer is proved to keep the same rule worded in integers, and a test compares the two wordings.
 
+A wrapped angle is also checked to be from `-pi` to `pi`, and again a slip would give NaN. It's proved that no other number gets past, and so that wrapping again changes nothing. That the check never fails is only tested.
+
 **Only tested:**
 - The error bounds. The tests compare each operation with a plain version on big integers, at every table entry, at the ends of the range, and on random numbers with awkward bits. They also search for the worst cases of arithmetic, roots and the elementary functions, which random numbers miss.
   - The bounds for arithmetic and `sqrt` also follow from error analyses on paper (see src/pair.stet).
   - Those for `cbrt` and the elementary functions are measured. The worst error seen is 62% of its bound, and a test fails if its search gets past two thirds. `cbrt` also relies on the accuracy of `F64.cbrt`.
+- A wrapped angle points the same way as the one given, to within its bound, and is at the right end of the range. The negative of an angle gives the negative of its answer. The tests include the numbers nearest to multiples of π, small and large. A search for the worst error has seen 15% of the bound.
 - Comparing, `from_sum`, `ldexp`, rounding to a whole number, and `to_int` or `to_u64` of a number that didn't come from an integer are exact.
 - A sum, a mean, a dot product or a total rounds as `parse` does, including overflow, underflow and ties. The tests write out the exact answer's digits and read them. A norm's bound and its special cases are only tested too, and so is which saved totals are refused.
 - A project of its own can build and release each example here, and a program that uses every operation, and can take a newer version by the step above. `stet test --scripts` tries those, and slow/each_operation_alone.sh tries each operation by itself.
