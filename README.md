@@ -119,29 +119,31 @@ Run the same `stet add` again. Totals and numbers that you saved before still lo
 If `stet accept` recorded a type of yours that holds a `Total`, and did so with the first version that had totals, your next check stops with `old-bytes`. The test for a malformed total has been reworded since then, and Stet can't compare the two wordings. They accept just the same totals, so run `stet accept saved:same` once, and commit saved/. That vouches for all of your saved types, so do it before you change any of them.
 
 ## What's proved, checked and tested
+No error bound is proved. They're all under "Only tested" below.
+
 **Proved,** assuming the claims of Stet's `std` and `big`:
-- Every 64-bit integer, signed or unsigned, converts in and back out unchanged. The proof reads a float of 2^53 or more by its bits. That those bits stand for the same integer in float arithmetic is only tested.
-- No operation panics or runs forever, and so every table's index is in range. The exception is a count of digits: `to_fixed` panics below 0, `to_scientific` panics below 1, and a huge count can run out of memory.
+- Every 64-bit integer, signed or unsigned, converts in and back out unchanged. That it has the right value in between, for arithmetic and printing, is only tested.
+- No operation panics or runs forever. The exception is a count of digits: `to_fixed` panics below 0, `to_scientific` panics below 1, and a huge count can run out of memory.
 - `sin`, `cos`, `sin_cos`, `tan` and `wrap_angle` report an angle exactly when its size is over 1e15.
 - The text of that report is at most 120 characters long. What it says is only tested.
 - `wrap_angle` leaves an angle from `-pi` to `pi` just as it is, including the sign of a zero, and gives NaN for NaN.
 - `parse` accepts exactly the texts that `Str.to_float` does. The value that it reads is only tested.
 - `add`, `sub`, `mul`, `div` and their `_float` forms never turn an infinity or NaN into a finite number, except by dividing by an infinity. Dividing by zero never gives a finite number, and the square root of a negative number is NaN.
-- A total holds the exact sum of up to 10^18 terms, with each float taken at the value that IEEE 754 gives its bits, and reads NaN past that. A reading, a sum, a mean or a dot product passes that exact sum to one rounding step, and follows the rules above for infinite, NaN and -0 terms. That the step rounds correctly is only tested.
-- Those four give the very same answer for the same terms, whatever their order and however they're shared among totals. For a norm that's only tested.
+- A total, a sum, a mean or a dot product adds up its terms exactly, and follows the rules above if a term is infinite or NaN, or if all are -0. A total reads NaN past 10^18 terms. Two steps are only tested: converting a float term to a double-double, and turning the exact sum into the answer. That includes the answer's sign, its rounding and a mean's division.
+- A total, a sum, a mean or a dot product gives the very same answer for the same terms, whatever their order and however they're shared among totals. For a norm that's only tested.
 - `dot` fails exactly when the lengths differ, and gives both.
-- A total that's saved as JSON or bytes loads as the very same total. No total that loads can make a later step overflow its integers.
-- The remainder that's worked out for each series is small, as this table shows. It's only tested that it's the right remainder, that it's what the series is given, and that the series is accurate up to that size.
+- A total that this version saves as JSON or bytes loads as the very same total. That one from an earlier version loads is only tested.
+- The elementary functions cut their argument down to a small remainder, and then use a short series. The remainder is never larger than this table shows. It's only tested that it's the right remainder, that the series is given it, and that the series is accurate up to that size.
 
 | Series | Size at most | Where the proof stops |
 |-|-|-|
 | Exponential | 0.001354 | It covers every argument. |
 | Sine and cosine | 0.003907 | It leaves out an angle that matches a multiple of π/2 to about 30 digits, whose remainder is found with exact fractions. |
-| Logarithm and arctangent | 1.53e-5, for the square that the series is in | It takes the argument to be correctly scaled by a power of two, which is only tested. |
+| Logarithm and arctangent | 1.53e-5, for the remainder's square | It takes the argument to be correctly scaled by a power of two, which is only tested. |
 
-**Checked on every call:** the correction never exceeds half a unit in the leading float's last place. Each result that's worked out in floats is checked, and a slip would give NaN and not a panic. It's proved that no number gets past this rule, but that the check never fails is only tested. A converted integer is proved to keep the same rule worded in integers, and a test compares the two wordings.
-
-A wrapped angle is also checked to be from `-pi` to `pi`, and again a slip would give NaN. It's proved that no other number gets past, and so that wrapping again changes nothing. That the check never fails is only tested.
+**Checked on every call.** An answer that broke one of these rules would become NaN, with no panic. It's proved that none gets past its check, but only tested that the checks never fail.
+- The correction never exceeds half a unit in the leading float's last place. A converted integer needs no check. It's proved to keep the same rule worded in integers, and a test compares the two wordings.
+- A wrapped angle is from `-pi` to `pi`, so wrapping it again changes nothing.
 
 **Only tested:**
 - The error bounds. The tests compare each operation with a plain version on big integers, at every table entry, at the ends of the range, and on random numbers with awkward bits. They also search for the worst cases of arithmetic, roots and the elementary functions, which random numbers miss.
@@ -149,7 +151,7 @@ A wrapped angle is also checked to be from `-pi` to `pi`, and again a slip would
   - Those for `cbrt` and the elementary functions are measured. The worst error seen is 62% of its bound, and a test fails if its search gets past two thirds. `cbrt` also relies on the accuracy of `F64.cbrt`.
 - A wrapped angle points the same way as the one given, to within its bound, and is at the right end of the range. The negative of an angle gives the negative of its answer. The tests include the numbers nearest to multiples of π, small and large. A search for the worst error has seen 15% of the bound.
 - Comparing, `from_sum`, `ldexp`, rounding to a whole number, and `to_int` or `to_u64` of a number that didn't come from an integer are exact.
-- A sum, a mean, a dot product or a total rounds as `parse` does, including overflow, underflow and ties. The tests write out the exact answer's digits and read them. A norm's bound and its special cases are only tested too, and so is which saved totals are refused.
+- A sum, a mean, a dot product or a total gives what `parse` reads from the exact answer, including overflow, underflow, ties and terms that cancel to 0. The tests write out that answer's digits and read them. A norm's bound and its special cases are only tested too, and so is which saved totals are refused.
 - A project of its own can build and release each example here, and a program that uses every operation, and can take a newer version by the step above. `stet test --scripts` tries those, and slow/each_operation_alone.sh tries each operation by itself.
 - Printed digits are correctly rounded, and a number that's printed or saved reads back as the same number, including the sign of a zero.
 - The report of an angle gives its leading float, and never names an accepted angle as the refused one.
