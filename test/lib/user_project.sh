@@ -11,10 +11,10 @@ quietly() {
   output=$("$@" 2>&1) || { printf '%s\n' "$output"; return 1; }
 }
 
-# Makes a project whose program is the file $1, and goes into it.
+# Makes a project whose program is the file $1, and goes into it. It's a tool unless $2 is "server".
 enter_new_project() {
   cd "$(mktemp -d -p "$scratch")" &&
-    quietly stet new . tool empty &&
+    quietly stet new . "${2:-tool}" empty &&
     quietly stet add "$package" local/doubledouble &&
     cp "$1" src/main.stet
 }
