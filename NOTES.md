@@ -1,12 +1,12 @@
 # Notes
 
 ## Open questions
-- **Should an angle over 1e15 radians be wrapped?** The ticket for `wrap_angle` says "however many turns", but rule 3 says that such an angle is reported, and the ticket doesn't name that rule. So `wrap_angle` reports it, as `sin` does. If it gave an answer, the sine of that answer would be the meaningless one that SPEC.md rules out. To wrap every finite angle, rule 3 would need an exception.
+None.
 
 ## Rules that must always hold
 1. Every 64-bit integer, signed or unsigned, converts in and back out unchanged.
 2. The correction never exceeds half a unit in the leading float's last place.
-3. An angle that's too large to reduce accurately is reported, and no other angle is refused.
+3. An angle that's too large to reduce accurately is reported, and no other angle is refused. Wrapping is no exception.
 4. No answer is further from the truth than its operation's documentation says.
 5. A number that I print or save reads back as the same number, including the sign of a zero.
 6. An overflow or an undefined result never looks like an ordinary number, and never crashes my program.
@@ -19,13 +19,15 @@
 13. A total that an earlier version saved still loads. If a program that has recorded its saved types needs a step to take a newer version, README.md gives it.
 14. A wrapped angle is never outside the range from `-pi` to `pi`, so wrapping it again changes nothing.
 15. A wrapped angle points the same way as the angle that was given, to within its documented error.
+16. A reader that refuses NaN and the infinities for a float refuses them for a double-double, unless README.md names it.
 
 ## Other rules
 - An angle is too large to reduce accurately if its size is over 1e15 radians. Past that, the rounding of the angle alone leaves its sine with no more correct digits than an ordinary float has.
 - An overflow or an undefined result, such as a division by zero or the root of a negative number, is an infinity or NaN, as it is for an F64. So a formula needs no error handling at each step.
 - `to_fixed` with a count below 0, and `to_scientific` with a count below 1, are a caller's mistake, and panic. So a program has to check a count that comes from its user.
 - `round`, `to_fixed` and `to_scientific` send a tie away from zero, as F64's `round` and `to_fixed` do.
-- `parse` reads a number that's too small to hold as zero. It refuses "NaN" and "Infinity", but JSON and other formats read those back.
+- `parse` reads a number that's too small to hold as zero.
+- JSON spells NaN and the infinities only as it does for a float: "NaN", "Infinity" and "-Infinity". It refuses "nan" or "inf" under every setting.
 - `"{x}"` shows an exponent below 1e-6 and from 1e21 up. A number that's exactly a float can print hundreds of digits, since fewer would read back with a correction.
 - `"{x}"` prints a negative zero as -0, and formats save that text. A 0 in any file is a positive zero. The two zeros are equal under `==`, and `to_fixed` and `to_scientific` show no sign for either.
 - A CSV column takes the same cells as a column of F64s, such as 6.02E+23, and keeps the digits that a float would lose.
@@ -33,4 +35,4 @@
 - An infinite angle is reported as too large. A NaN angle gives NaN.
 - `log2` of a power of two is exact, and so is `log10` of a power of ten from 1e-290 up.
 - A total holds up to 10^18 terms, counting those that came from other totals. Past that it reads NaN for good, even if a term was infinite. A double-double, a product and a zero each count as one term.
-- A saved total is refused if a field is missing or of the wrong type, or if it holds more than its count of terms allows. It has no checksum, so a changed digit may load as another total.
+- A saved total is refused if a field is missing or of the wrong type, or if it holds more than its count of terms allows.

@@ -75,7 +75,7 @@ Adding one term at a time rounds at each step, so the answer depends on the orde
 
 So ten million floats take 0.1 to 0.25 s, as bench/sums.stet shows. Each call on a list also takes one reading, or about 4 µs for a norm, so `add` and `mul` are quicker for a few terms.
 
-A `Total` is for terms that don't fit in memory, or that are split among cores or runs. It always takes about a kilobyte, and reading it doesn't change it. It's exact for `max_terms`, which is 10^18, counting those from other totals, and reads NaN past that. It can be saved as JSON or bytes, and a malformed one is refused.
+A `Total` is for terms that don't fit in memory, or that are split among cores or runs. It always takes about a kilobyte, and reading it doesn't change it. It's exact for `max_terms`, which is 10^18, counting those from other totals, and reads NaN past that. It can be saved as JSON or bytes, and a malformed one is refused. It has no checksum, so a changed digit may load as another total.
 
 ```stet
 import json { Json }
@@ -108,8 +108,49 @@ fn main() {
 - A norm is NaN if any item is, and otherwise Infinity if any item is infinite. It's never -0.
 - With no terms, a mean is NaN and the others are 0.
 
+## Saving numbers, and reading untrusted ones
+A reader takes or refuses NaN and the infinities as it does for an F64.
+
+| Reader | NaN and the infinities |
+|-|-|
+| Ordinary JSON, bytes, CSV, a store or an SQL row | loaded |
+| JSON with `accepts_non_finite: false` | refused |
+| A server's JSON body | refused, unless it has `accepts_quoted_numbers` |
+| A query, a form, a header, a path or a command's option | refused |
+
+JSON holds a number as text in quotes, and reads a finite one without them too. To read text yourself, use `parse`, which refuses NaN and the infinities, or `DoubleDouble.read_saved`, which takes all that `"{x}"` prints.
+
+**A `Total` can load as NaN or an infinity under any setting.** If one comes from outside, give its field a type that refuses them:
+
+```stet
+import json { Json }
+import local/doubledouble { DoubleDouble, Total }
+
+type FiniteTotal = Total where it.value().is_finite()
+
+data Order is Json { x: DoubleDouble }
+data Report is Json { force: FiniteTotal }
+
+fn verdict<T: Json + Owned>(message: Str) -> Text {
+  _ = json.decode<T>(message, accepts_non_finite: false) catch problem { return "{problem.path} is refused" }
+  "accepted"
+}
+
+fn main() {
+  Console.print(verdict<Order>(`{"x":0.1}`))  // accepted
+  Console.print(verdict<Order>(`{"x":"NaN"}`))  // x is refused
+
+  var force = Total.new()
+  force.add(F64.nan())
+  Console.print(verdict<Total>(json.encode(force)))  // accepted
+  Console.print(verdict<Report>(json.object().put("force", force).finish()))  // force is refused
+}
+```
+
 ## Releasing your program
 `stet build` and `stet release` need no options. The first release proves some of this package's claims again, which can take a minute. As for any saved type, a program that saves numbers or totals as bytes may be asked to run `stet accept` first.
+
+`stet add` says that the package has 1 call of `panic`. Stet counts that for the way that JSON is read, and it's proved that no operation panics.
 
 Your own code can say `must only panic explicitly`. It can't say `must not panic` and call most of this package, since Stet doesn't use the package's proofs for that line.
 
@@ -154,5 +195,6 @@ No error bound is proved. They're all under "Only tested" below.
 - A sum, a mean, a dot product or a total gives what `parse` reads from the exact answer, including overflow, underflow, ties and terms that cancel to 0. The tests write out that answer's digits and read them. A norm's bound and its special cases are only tested too, and so is which saved totals are refused.
 - A project of its own can build and release each example here, and a program that uses every operation, and can take a newer version by the step above. `stet test --scripts` tries those, and slow/each_operation_alone.sh tries each operation by itself.
 - Printed digits are correctly rounded, and a number that's printed or saved reads back as the same number, including the sign of a zero.
+- Each reader takes or refuses NaN and the infinities as the table above says. JSON, CSV and options are compared with a float's in every mix of capitals, and test/server.sh tries a server.
 - The report of an angle gives its leading float, and never names an accepted angle as the refused one.
 - An overflow gives an infinity, though an answer within its error bound of the largest number may go either way. Apart from what's proved above, zeros, infinities and NaN come out of each calculation as they do for an F64.

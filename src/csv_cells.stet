@@ -12,6 +12,6 @@ pub DoubleDouble is csv.Csv {
     // This checks the cell against the file's decimal mark, so a comma can only be that mark.
     _ = try input.float()
     cell = try input.text()
-    input.read_or_unfit(DoubleDouble.read(cell.trim().replace(",", ".")), "must be a number")
+    input.read_or_unfit(DoubleDouble.read_saved(cell.trim().replace(",", ".")), "must be a number")
   }
 }

@@ -9,8 +9,8 @@ const last_place_with_digits = 1074
 // usually 31 to 34, but a number that's exactly a float, or has a very small correction, can take
 // hundreds. For a fixed number of digits, use `to_scientific` or `to_fixed`.
 //
-// JSON and other formats hold the same text, and read back "NaN" and "Infinity" too. So a negative
-// zero is written as -0, though an F64 prints it as 0.
+// JSON and other formats hold the same text. So a negative zero is written as -0, though an F64
+// prints it as 0.
 pub DoubleDouble is Shown, FromText {
   is_number = true
   misfit = "must be a decimal number"
@@ -25,9 +25,16 @@ pub DoubleDouble is Shown, FromText {
     @sign_text() + in_float_style(digits, exponent)
   }
 
+  // Options, queries, forms, headers and paths are read by this. They refuse NaN and the infinities
+  // for a float, so it does too.
   fn read(text: Str) -> DoubleDouble? {
-    if text.to_inf_or_nan() is some(x) { return DoubleDouble.from_float(x) }
     DoubleDouble.parse(text) catch _ { return none }
+  }
+
+  // Reads back all that `text` writes, including "NaN", "Infinity" and "-Infinity".
+  fn read_saved(text: Str) -> DoubleDouble? {
+    if text.to_inf_or_nan() is some(x) { return DoubleDouble.from_float(x) }
+    DoubleDouble.read(text)
   }
 }
 

@@ -71,7 +71,7 @@ test "nor do the extremes, in any pairing" {
 
 // This goes by the answers, so it would notice anything that printing drops and an operation reads.
 fn expect_same_answers_once_read_back(x: DoubleDouble, y: DoubleDouble) {
-  copied = DoubleDouble.read("{x}") else panic("{x} was refused")
+  copied = DoubleDouble.read_saved("{x}") else panic("{x} was refused")
   before = [x] + answers_for_one(x) + answers_for_two(x, y) + answers_for_two(y, x)
   after =
     [copied] + answers_for_one(copied) + answers_for_two(copied, y) + answers_for_two(y, copied)

@@ -2,6 +2,7 @@
 import bytes { Bytes }
 import csv { Csv, DecimalMark, RecordOptions, Separator }
 import doubledouble { DoubleDouble, one, zero }
+import format
 import json { Json }
 import random
 import ./samples { draw_any, is_same, landmarks, largest, number }
@@ -117,4 +118,44 @@ test "a CSV cell is read or refused as it is for a float" {
   }
 
   expect csv.decode<Star>(text, separator, options)[0].mass.high.bits() == floats[0].mass.bits()
+}
+
+data Single is Json { x: DoubleDouble }
+
+test "JSON holds NaN and the infinities as a float's words" {
+  text = "\{\"x\":\"{each("NaN", "Infinity", "-Infinity")}\"}"
+  expect json.encode(json.decode<Single>(text)) == text
+}
+
+type Tagged = single(Single) | nothing
+
+Tagged is Json { tag = :member("kind") }
+
+data Nested is Json {
+  tagged: Tagged,
+  pair: (DoubleDouble, DoubleDouble),
+  rest: format.Flat<Single>,
+}
+
+test "JSON goes on from the right place after NaN or an infinity" {
+  nested = json.decode<Nested>(
+    `{"tagged":{"x":"NaN","kind":"single"},"x":"Infinity","pair":["-Infinity",0.1]}`
+  )
+  expect json.encode(nested)
+    == `{"tagged":{"kind":"single","x":"NaN"},"pair":["-Infinity","0.1"],"x":"Infinity"}`
+}
+
+test "JSON says why a value isn't a number" {
+  (value, reason) = each(
+    (`"ten"`, "must be a decimal number"),
+    (`1e999`, "must be a decimal number"),
+    (`true`, "must be a string"),
+  )
+
+  _ = json.decode<Single>("\{\"x\":{value}}") catch problem {
+    expect "{problem}" == "\"x\": {reason}"
+    return
+  }
+
+  panic("{value} was read")
 }

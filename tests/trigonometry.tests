@@ -79,7 +79,7 @@ fn expect_short_and_true(angle: DoubleDouble) {
   text = report(angle)
   expect text.size <= 120 and text.ends_with(why)
   words = text.trim_suffix(why).words().list()
-  named = DoubleDouble.read(words[words.size - 1]) else panic("{text} names no angle")
+  named = DoubleDouble.read_saved(words[words.size - 1]) else panic("{text} names no angle")
   expect named.high == angle.high
   if text.starts_with("an angle just past ") {
     expect named.abs() == max_angle and angle.abs() > named.abs()
