@@ -11,11 +11,12 @@ quietly() {
   output=$("$@" 2>&1) || { printf '%s\n' "$output"; return 1; }
 }
 
-# Makes a project whose program is the file $1, and goes into it. It's a tool unless $2 is "server".
+# Makes a project whose program is the file $1, and goes into it. It's a tool unless $2 is
+# "server", and adds this package unless $3 is the folder of another version.
 enter_new_project() {
   cd "$(mktemp -d -p "$scratch")" &&
     quietly stet new . "${2:-tool}" empty &&
-    quietly stet add "$package" local/doubledouble &&
+    quietly stet add "${3:-$package}" local/doubledouble &&
     cp "$1" src/main.stet
 }
 
