@@ -3,9 +3,9 @@
 # totals, by the step that README.md gives. `stet accept` wrote that record, for the same program.
 set -eu
 . test/lib/user_project.sh
-step=$(grep -o 'stet accept saved:[a-z]*' README.md)
+words=$(words_for "A total that was recorded at 1ec21d4")
 
 enter_new_project "$package/test/programs/sums/resume.stet.in"
 cp -r "$package/test/programs/first_record" saved
-quietly $step
+quietly stet accept $words
 expect_build_and_release

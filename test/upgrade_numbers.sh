@@ -1,9 +1,9 @@
 #!/bin/sh
-# Takes this version, by README.md's steps, in a project that saved numbers with an earlier one.
+# Takes this version, by README.md's steps, in projects that saved numbers with earlier ones.
+# slow/every_upgrade.sh tries the other versions and formats.
 set -eu
 . test/lib/upgrading.sh
-step=$(grep -o 'stet accept saved:[a-z]*' README.md)
 
-enter_old_project c346a73 number
-quietly $step
-expect_build_and_release
+expect_upgrade c346a73 number "$in_bytes" "$in_json"
+expect_upgrade 95bb6fe number "$in_bytes" "$in_json"
+expect_upgrade 1ec21d4 number_and_total "$in_bytes" "$in_json" "$first_total"

@@ -12,8 +12,26 @@ fi
 enter_old_project() {
   old=$(mktemp -d -p "$scratch")
   git archive "$1" | tar -x -C "$old"
-  enter_new_project "$package/test/programs/upgrades/$2.stet.in" tool "$old" &&
-    sed -i 's/^limits .*/&\n  may edit data/' package.stet &&
+  if [ "$2" = store ]; then kind=server; else kind=tool; fi
+  enter_new_project "$package/test/programs/upgrades/$2.stet.in" $kind "$old" &&
+    { [ $kind = server ] || sed -i 's/^limits .*/&\n  may edit data/' package.stet; } &&
     quietly stet accept && quietly stet run && [ -d data ] &&
     quietly stet add "$package" local/doubledouble
 }
+
+# Tries README.md's steps from version $1, for the program $2. The other arguments are its rows in
+# README.md's table.
+expect_upgrade() (
+  version=$1 program=$2
+  shift 2
+  words=$(words_for "$@") && enter_old_project "$version" "$program" &&
+    quietly stet accept $words && expect_build_and_release ||
+    { echo "FAILED: $program from $version"; exit 1; }
+)
+
+in_bytes="A number in bytes or a store"
+in_json="A number in JSON"
+in_early_csv="A number in CSV that was recorded before c346a73"
+in_csv="A number in CSV that was recorded since then"
+in_sql="A number in an SQL row"
+first_total="A total that was recorded at 1ec21d4"

@@ -45,3 +45,13 @@ expect_each_to_ship() {
 
   return $status
 }
+
+# Prints the words for `stet accept` in these rows of README.md's table, with each word once.
+words_for() {
+  for row; do
+    grep -qF "| $row |" "$package/README.md" || { echo "README.md has no row for: $row" >&2; return 1; }
+  done
+
+  for row; do grep -F "| $row |" "$package/README.md" | cut -d'`' -f2; done |
+    tr ' ' '\n' | awk '!seen[$0]++' | paste -sd' '
+}

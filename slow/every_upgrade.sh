@@ -1,0 +1,23 @@
+#!/bin/sh
+# Takes this version, by README.md's steps, from each earlier one and with each way of saving. Run
+# it from the package's folder. It takes a quarter of an hour.
+set -eu
+. test/lib/upgrading.sh
+
+# A new version goes at the end of this list, once it has landed.
+for version in f1154b8 7e2b617 c346a73 03cf883 1ec21d4 7a9653d 95bb6fe; do
+  expect_upgrade $version number "$in_bytes" "$in_json"
+  expect_upgrade $version json "$in_json"
+  expect_upgrade $version store "$in_bytes"
+  expect_upgrade $version sql "$in_sql"
+  case $version in
+    f1154b8 | 7e2b617) expect_upgrade $version csv "$in_early_csv" ;;
+    *) expect_upgrade $version csv "$in_csv" ;;
+  esac
+
+  case $version in
+    f1154b8 | 7e2b617 | c346a73 | 03cf883) ;;
+    1ec21d4) expect_upgrade $version number_and_total "$in_bytes" "$in_json" "$first_total" ;;
+    *) expect_upgrade $version number_and_total "$in_bytes" "$in_json" ;;
+  esac
+done
