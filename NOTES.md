@@ -16,7 +16,7 @@ None.
 10. Saving and loading a total changes no later answer.
 11. A program in a project of its own can use any documented operations, alone or together, and be built and released.
 12. Each example in README.md, copied into a new project, builds, releases, and prints what it shows.
-13. A total that an earlier version saved still loads. If a program that has recorded its saved types needs a step to take a newer version, README.md gives it.
+13. Whatever I saved, with this version or an earlier one, still loads as it did, including NaN and the infinities. From any earlier version, README.md's steps get my program building and releasing again.
 14. A wrapped angle is never outside the range from `-pi` to `pi`, so wrapping it again changes nothing.
 15. A wrapped angle points the same way as the angle that was given, to within its documented error.
 16. A reader that refuses NaN and the infinities for a float refuses them for a double-double, unless README.md names it.

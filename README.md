@@ -155,9 +155,34 @@ fn main() {
 Your own code can say `must only panic explicitly`. It can't say `must not panic` and call most of this package, since Stet doesn't use the package's proofs for that line.
 
 ## Taking a newer version
-Run the same `stet add` again. Totals and numbers that you saved before still load.
+These steps are the same from every earlier version. Take them before you change any saved type of your own, since step 2 would vouch for that change too.
 
-If `stet accept` recorded a type of yours that holds a `Total`, and did so with the first version that had totals, your next check stops with `old-bytes`. The test for a malformed total has been reworded since then, and Stet can't compare the two wordings. They accept just the same totals, so run `stet accept saved:same` once, and commit saved/. That vouches for all of your saved types, so do it before you change any of them.
+1. Run the same `stet add` again.
+2. If `stet accept` has recorded a type of yours that holds a number or a total, your next check stops with `old-bytes`. Run `stet accept` once, with the words from every row below that applies, and commit saved/. `State` stands for each type of yours that the errors name.
+
+| What your type holds | Words |
+|-|-|
+| A number in bytes or a store | `DoubleDouble=SavedNumber SavedNumber:same State:same` |
+| A number in JSON | `State:same` |
+| A number in CSV that was recorded before c346a73 | `State:same` |
+| A number in CSV that was recorded since then | `DoubleDouble:same` |
+| A number in an SQL row | `DoubleDouble:same` |
+| A total that was recorded at 1ec21d4 | `saved:same` |
+
+So for a `State` that holds a number, and is saved as bytes and as JSON, run the first of these. If it also holds a total, and was recorded at 1ec21d4, which was the first version with totals, run the second.
+
+    stet accept DoubleDouble=SavedNumber SavedNumber:same State:same
+    stet accept DoubleDouble=SavedNumber SavedNumber:same State:same saved:same
+
+If it says "Nothing was recorded", it also says which word is missing or isn't needed. It may ask for `:same` on a type of yours that puts a `where` on a number, and that's as safe as the rest. Don't take its suggestions of `:lost` or of deleting saved/.
+
+**Why that's safe.** The words convert nothing. They say that old data is read as it was, which Stet can't prove of code that has changed:
+- Every version has saved a number as the same text, and all that they wrote loads as it did, including NaN and the infinities. The one difference is that versions up to c346a73 wrote -0 as 0, which still loads as 0.
+- `SavedNumber` is only the type through which bytes now go. The bytes are the same.
+- For an SQL row, Stet gives an infinity as an example that breaks. It's going by `read`, which now refuses one, but rows are loaded by `read_saved`, which takes all that `read` used to.
+- The test for a malformed total was reworded after 1ec21d4, and Stet can't compare the two wordings. They accept just the same totals.
+
+`stet accept` warns that an earlier release may refuse the data after this, so back up a store if you might go back.
 
 ## What's proved, checked and tested
 No error bound is proved. They're all under "Only tested" below.
@@ -193,7 +218,7 @@ No error bound is proved. They're all under "Only tested" below.
 - A wrapped angle points the same way as the one given, to within its bound, and is at the right end of the range. The negative of an angle gives the negative of its answer. The tests include the numbers nearest to multiples of π, small and large. A search for the worst error has seen 15% of the bound.
 - Comparing, `from_sum`, `ldexp`, rounding to a whole number, and `to_int` or `to_u64` of a number that didn't come from an integer are exact.
 - A sum, a mean, a dot product or a total gives what `parse` reads from the exact answer, including overflow, underflow, ties and terms that cancel to 0. The tests write out that answer's digits and read them. A norm's bound and its special cases are only tested too, and so is which saved totals are refused.
-- A project of its own can build and release each example here, and a program that uses every operation, and can take a newer version by the step above. `stet test --scripts` tries those, and slow/each_operation_alone.sh tries each operation by itself.
+- A project of its own can build and release each example here, and a program that uses every operation, and can take a newer version by the steps above. `stet test --scripts` tries those, with three earlier versions from git's history. slow/every_upgrade.sh tries each earlier version with each way of saving, and slow/each_operation_alone.sh tries each operation by itself.
 - Printed digits are correctly rounded, and a number that's printed or saved reads back as the same number, including the sign of a zero.
 - Each reader takes or refuses NaN and the infinities as the table above says. JSON, CSV and options are compared with a float's in every mix of capitals, and test/server.sh tries a server.
 - The report of an angle gives its leading float, and never names an accepted angle as the refused one.

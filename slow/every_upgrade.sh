@@ -1,6 +1,6 @@
 #!/bin/sh
 # Takes this version, by README.md's steps, from each earlier one and with each way of saving. Run
-# it from the package's folder. It takes a quarter of an hour.
+# it from the package's folder. It takes about half an hour.
 set -eu
 . test/lib/upgrading.sh
 

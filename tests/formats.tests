@@ -159,3 +159,10 @@ test "JSON says why a value isn't a number" {
 
   panic("{value} was read")
 }
+
+test "bytes hold a number as its text, as every earlier version's did" (seed: u64) {
+  var rng = random.new(seed)
+  for x in landmarks.map(number) + [draw_any(edit rng)] {
+    expect bytes.encode(x) == bytes.encode("{x}")
+  }
+}

@@ -3,7 +3,7 @@
 import bytes
 import csv { Csv }
 import json
-import local/doubledouble { AngleTooLarge, DoubleDouble, LengthsDiffer, Total }
+import local/doubledouble { AngleTooLarge, DoubleDouble, LengthsDiffer, SavedNumber, Total }
 import local/doubledouble { e, half_pi, ln_10, ln_2, max_angle, max_terms, one, pi, tau, zero }
 
 data Row is Csv { cell: DoubleDouble }
@@ -99,6 +99,7 @@ fn main() {
   Console.print(y.to_scientific(3))  // 3.00e+0
   Console.print("{json.decode<DoubleDouble>(json.encode(x))}")  // 0.5
   Console.print("{bytes.try_decode<DoubleDouble>(bytes.encode(x)) else zero}")  // 0.5
+  Console.print("{json.decode<SavedNumber>(json.encode(SavedNumber { number: x })).number}")  // 0.5
   Console.print("{through_csv(x)}")  // 0.5
 
   Console.print("{DoubleDouble.sum([f, 1.5])}")  // 3.5

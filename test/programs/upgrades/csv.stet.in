@@ -16,5 +16,6 @@ fn main() {
     io.save("data/xs.csv", sheet.take_text())
   }
 
-  Console.print("{csv.decode<State>(io.read("data/xs.csv"), ',').map(row => row.x)}")  // [3.1415926535897932384626433832795, NaN, -Infinity]
+  text = io.read("data/xs.csv").utf8_lossy()
+  Console.print("{csv.decode<State>(text, ',').map(row => row.x)}")  // [3.1415926535897932384626433832795, NaN, -Infinity]
 }
