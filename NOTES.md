@@ -1,7 +1,8 @@
 # Notes
 
 ## Open questions
-None.
+- **Is following JSON's setting worth what it costs?** The ticket says that everything is written as it was, and that JSON refuses NaN only when it's asked to. Stet lets a package do the second only with a reader of its own, and a type that has one is never left out by `omits_defaults`, can't be in an `:untagged` variant, and is slow to read among very many unknown names. I kept the refusal. `SavedNumber` has the old behavior in those places, and README.md says when to use it.
+- **Do TOML, YAML and CBOR still load a saved NaN?** They aren't in this copy of Stet. Stet reads a query through the same function as a format that it has no special case for, and a query has to refuse NaN. So they may refuse it too, against rule 13, unless the field is a `SavedNumber`. README.md gives that step.
 
 ## Rules that must always hold
 1. Every 64-bit integer, signed or unsigned, converts in and back out unchanged.

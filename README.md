@@ -147,6 +147,27 @@ fn main() {
 }
 ```
 
+**A `SavedNumber` loads NaN and the infinities in every reader, under any setting,** unless you give it a `where` as below. It holds a double-double in its field `number`, and is written as the same text. Use it where Stet doesn't let a `DoubleDouble` both follow the reader's setting and do what you need:
+- An `:untagged` JSON variant can't hold a `DoubleDouble`.
+- `omits_defaults` doesn't leave one out.
+- Some JSON readers track the names that a record doesn't have, and each `DoubleDouble` then takes time in proportion to how many they've met. So 10,000 such names and 10,000 numbers take 0.15 s, and 100,000 of each take 14 s. That's so with `ignores_unknown_names`, with a flattened Map, and with a `json.Unknown` under `decode_saved`.
+- A format that isn't in the table, such as TOML, YAML or CBOR, may refuse a `DoubleDouble` that's NaN or infinite, even if it would load a float's. Those haven't been tried.
+
+```stet
+import json { Json }
+import local/doubledouble { SavedNumber }
+
+type Finite = SavedNumber where it.number.is_finite()
+type Gain = exact(Finite) | automatic(Bool)
+
+Gain is Json { tag = :untagged }
+
+fn main() {
+  Console.print("{json.decode<Gain>(`"0.1"`)}")  // exact(0.1)
+  Console.print("{json.try_decode<Gain>(`"NaN"`) is none}")  // true
+}
+```
+
 ## Releasing your program
 `stet build` and `stet release` need no options. The first release proves some of this package's claims again, which can take a minute. As for any saved type, a program that saves numbers or totals as bytes may be asked to run `stet accept` first.
 
@@ -155,15 +176,18 @@ fn main() {
 Your own code can say `must only panic explicitly`. It can't say `must not panic` and call most of this package, since Stet doesn't use the package's proofs for that line.
 
 ## Taking a newer version
-These steps are the same from every earlier version. Take them before you change any saved type of your own, since step 2 would vouch for that change too.
+These steps are the same from every earlier version. Take them before you change any saved type of your own, since step 3 would vouch for that change too.
 
 1. Run the same `stet add` again.
-2. If `stet accept` has recorded a type of yours that holds a number or a total, your next check stops with `old-bytes`. Run `stet accept` once, with the words from every row below that applies, and commit saved/. `State` stands for each type of yours that the errors name.
+2. If you have a `DoubleDouble` in an `:untagged` JSON variant, or in any other place that's listed under `SavedNumber` above, make it a `SavedNumber`. There it's read and written just as a `DoubleDouble` used to be. If you call `DoubleDouble.read` on text that may be NaN or an infinity, call `read_saved`.
+3. If `stet accept` has recorded a type of yours that holds a number or a total, your next check stops with `old-bytes`. Run `stet accept` once, with the words from every row below that applies, and commit saved/. `State` stands for each type of yours that the errors name.
 
 | What your type holds | Words |
 |-|-|
 | A number in bytes or a store | `DoubleDouble=SavedNumber SavedNumber:same State:same` |
 | A number in JSON | `State:same` |
+| A number that step 2 made a `SavedNumber` | `DoubleDouble=SavedNumber SavedNumber:same` |
+| A default for such a number | `State:same` |
 | A number in CSV that was recorded before c346a73 | `State:same` |
 | A number in CSV that was recorded since then | `DoubleDouble:same` |
 | A number in an SQL row | `DoubleDouble:same` |

@@ -8,6 +8,7 @@ set -eu
 for version in f1154b8 7e2b617 c346a73 03cf883 1ec21d4 7a9653d 95bb6fe; do
   expect_upgrade $version number "$in_bytes" "$in_json"
   expect_upgrade $version json "$in_json"
+  expect_upgrade $version untagged "$as_saved_number" "$its_default"
   expect_upgrade $version store "$in_bytes"
   expect_upgrade $version sql "$in_sql"
   case $version in

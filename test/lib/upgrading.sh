@@ -20,17 +20,21 @@ enter_old_project() {
 }
 
 # Tries README.md's steps from version $1, for the program $2. The other arguments are its rows in
-# README.md's table.
+# README.md's table. A line of the program that begins with "// now: " takes the place of the one
+# above it, as a user's edit would.
 expect_upgrade() (
   version=$1 program=$2
   shift 2
   words=$(words_for "$@") && enter_old_project "$version" "$program" &&
+    sed -i 'N; s|.*\n\( *\)// now: |\1|; P; D' src/main.stet &&
     quietly stet accept $words && expect_build_and_release ||
     { echo "FAILED: $program from $version"; exit 1; }
 )
 
 in_bytes="A number in bytes or a store"
 in_json="A number in JSON"
+as_saved_number='A number that step 2 made a `SavedNumber`'
+its_default="A default for such a number"
 in_early_csv="A number in CSV that was recorded before c346a73"
 in_csv="A number in CSV that was recorded since then"
 in_sql="A number in an SQL row"

@@ -52,6 +52,6 @@ words_for() {
     grep -qF "| $row |" "$package/README.md" || { echo "README.md has no row for: $row" >&2; return 1; }
   done
 
-  for row; do grep -F "| $row |" "$package/README.md" | cut -d'`' -f2; done |
+  for row; do grep -F "| $row |" "$package/README.md" | cut -d'|' -f3 | cut -d'`' -f2; done |
     tr ' ' '\n' | awk '!seen[$0]++' | paste -sd' '
 }

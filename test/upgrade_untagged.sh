@@ -1,0 +1,6 @@
+#!/bin/sh
+# Takes this version, by README.md's steps, in a project that has to change to SavedNumber.
+set -eu
+. test/lib/upgrading.sh
+
+expect_upgrade 95bb6fe untagged "$as_saved_number" "$its_default"
