@@ -51,7 +51,7 @@ Each bound is on the relative error, against the exact answer for the arguments 
 | `asin`, `acos` | 4e-31 | \|x\| ≤ 1 | 110 ns |
 | `parse` | 1e-32 | any number of digits, and fails if it overflows | 600 ns |
 | `to_fixed(places)`, `to_scientific(count)` | correctly rounded | all | 1 µs |
-| `"{x}"`, JSON, CSV and bytes | reads back exactly | all, and -0 keeps its sign | 1.5 µs |
+| `"{x}"`, JSON, CSV and bytes | reads back exactly, though CSV for people needs a setting (see below) | all, and -0 keeps its sign | 1.5 µs |
 | `pi`, `half_pi`, `tau`, `e`, `ln_2`, `ln_10` | 1e-32 | | |
 
 `wrap_angle` gives the angle that points the same way and lies from `-pi` to `pi`. One that's already there, either end included, comes back unchanged, and so does NaN. Any other loses the whole number of turns that leaves it nearest to zero, which also settles the end for an angle beside an odd multiple of π. A turn is the true 2π, so `tau` wraps to about 6e-33 and not to 0. The negative of an angle gives the negative of its answer.
@@ -119,6 +119,27 @@ A reader takes or refuses NaN and the infinities as it does for an F64.
 | A query, a form, a header, a path or a command's option | refused |
 
 JSON holds a number as text in quotes, and reads a finite one without them too. To read text yourself, use `parse`, which refuses NaN and the infinities, or `DoubleDouble.read_saved`, which takes all that `"{x}"` prints.
+
+`csv.Writer.for_people` puts a `'` before a number with over 15 significant digits, so that a spreadsheet won't round it. Read such a file with `unescape_formulas: true`, or it fails with "must be a number". `csv.Writer.for_programs` adds no mark.
+
+```stet
+import csv { Csv }
+import local/doubledouble { DoubleDouble, one }
+
+data Row is Csv { x: DoubleDouble }
+
+fn main() {
+  third = one.div(DoubleDouble.from_int(3))
+  var sheet = csv.Writer.for_people(',')
+  sheet.write_header<Row>()
+  sheet.write_record(Row { x: third })
+  text = sheet.take_text()
+  Console.print(text.lines()[1])  // "'0.333333333333333333333333333333332"
+
+  rows = csv.decode<Row>(text, ',', csv.RecordOptions { unescape_formulas: true })
+  Console.print("{rows[0].x == third}")  // true
+}
+```
 
 **A `Total` can load as NaN or an infinity under any setting.** If one comes from outside, give its field a type that refuses them:
 

@@ -166,3 +166,25 @@ test "bytes hold a number as its text, as every earlier version's did" (seed: u6
     expect bytes.encode(x) == bytes.encode("{x}")
   }
 }
+
+data Cell is Csv { x: DoubleDouble }
+
+fn sheet_for_people(x: DoubleDouble) -> Text {
+  var sheet = csv.Writer.for_people(',')
+  sheet.write_header<Cell>()
+  sheet.write_record(Cell { x })
+  sheet.take_text()
+}
+
+test "a third that's written for people is marked, and is read back by removing the mark" {
+  third = one.div(number(3.0))
+  text = sheet_for_people(third)
+  expect text == "x\r\n\"'0.333333333333333333333333333333332\"\r\n"
+  expect is_same(csv.decode<Cell>(text, ',', RecordOptions { unescape_formulas: true })[0].x, third)
+  expect csv.decode<Cell>(text, ',') fails csv.RecordError { column: "x", .. }
+}
+
+test "a number is marked for people if it has over 15 significant digits" {
+  expect not sheet_for_people(DoubleDouble.parse("0.123456789012345")).has('\'')
+  expect sheet_for_people(DoubleDouble.parse("0.1234567890123456")).has('\'')
+}
