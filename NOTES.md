@@ -28,7 +28,6 @@
 - `to_fixed` with a count below 0, and `to_scientific` with a count below 1, are a caller's mistake, and panic. So a program has to check a count that comes from its user.
 - `round`, `to_fixed` and `to_scientific` send a tie away from zero, as F64's `round` and `to_fixed` do.
 - `parse` reads a number that's too small to hold as zero.
-- JSON spells NaN and the infinities only as it does for a float: "NaN", "Infinity" and "-Infinity". It refuses "nan" or "inf" under every setting.
 - `"{x}"` shows an exponent below 1e-6 and from 1e21 up. A number that's exactly a float can print hundreds of digits, since fewer would read back with a correction.
 - `"{x}"` prints a negative zero as -0, and formats save that text. A 0 in any file is a positive zero. The two zeros are equal under `==`, and `to_fixed` and `to_scientific` show no sign for either.
 - A CSV column takes the same cells as a column of F64s, such as 6.02E+23, and keeps the digits that a float would lose.

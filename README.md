@@ -118,7 +118,7 @@ A reader takes or refuses NaN and the infinities as it does for an F64.
 | A server's JSON body | refused, unless it has `accepts_quoted_numbers` |
 | A query, a form, a header, a path or a command's option | refused |
 
-JSON holds a number as text in quotes, and reads a finite one without them too. To read text yourself, use `parse`, which refuses NaN and the infinities, or `DoubleDouble.read_saved`, which takes all that `"{x}"` prints.
+JSON holds a number as text in quotes, and reads a finite one without them too. It spells the others only as it does for a float, as "NaN", "Infinity" and "-Infinity", so mend a file that you wrote by hand with "nan" or "inf". To read text yourself, use `parse`, which refuses NaN and the infinities, or `DoubleDouble.read_saved`, which takes all that `"{x}"` prints.
 
 `csv.Writer.for_people` puts a `'` before a number with over 15 significant digits, so that a spreadsheet won't round it. Read such a file with `unescape_formulas: true`, or it fails with "must be a number". `csv.Writer.for_programs` adds no mark.
 
@@ -171,7 +171,7 @@ fn main() {
 **A `SavedNumber` loads NaN and the infinities in every reader, under any setting,** unless you give it a `where` as below. It holds a double-double in its field `number`, and is written as the same text. Use it where Stet doesn't let a `DoubleDouble` both follow the reader's setting and do what you need:
 - An `:untagged` JSON variant can't hold a `DoubleDouble`.
 - `omits_defaults` doesn't leave one out.
-- Some JSON readers track the names that a record doesn't have, and each `DoubleDouble` then takes time in proportion to how many they've met. So 10,000 such names and 10,000 numbers take 0.15 s, and 100,000 of each take 14 s. That's so with `ignores_unknown_names`, with a flattened Map, and with a `json.Unknown` under `decode_saved`.
+- Some JSON readers track the names that a record doesn't have, and each `DoubleDouble` then takes time in proportion to how many they've met. So 10,000 such names and 10,000 numbers take 0.05 s, and 100,000 of each take 14 s. That's so with `ignores_unknown_names`, with a flattened Map, and with a `json.Unknown` under `decode_saved`.
 - A format that isn't in the table, such as TOML, YAML or CBOR, may refuse a `DoubleDouble` that's NaN or infinite, even if it would load a float's. Those haven't been tried.
 
 ```stet
@@ -200,7 +200,7 @@ Your own code can say `must only panic explicitly`. It can't say `must not panic
 These steps are the same from every earlier version. Take them before you change any saved type of your own, since step 3 would vouch for that change too.
 
 1. Run the same `stet add` again.
-2. If you have a `DoubleDouble` in an `:untagged` JSON variant, or in any other place that's listed under `SavedNumber` above, make it a `SavedNumber`. There it's read and written just as a `DoubleDouble` used to be. If you call `DoubleDouble.read` on text that may be NaN or an infinity, call `read_saved`.
+2. If you have a `DoubleDouble` in an `:untagged` JSON variant, make it a `SavedNumber`, which is read and written there just as a `DoubleDouble` used to be. So for input that you don't trust, give it the `where` above. Do the same wherever else the list under `SavedNumber` matters to you. If you call `DoubleDouble.read` on text that may be NaN or an infinity, call `read_saved`.
 3. If `stet accept` has recorded a type of yours that holds a number or a total, your next check stops with `old-bytes`. Run `stet accept` once, with the words from every row below that applies, and commit saved/. `State` stands for each type of yours that the errors name.
 
 | What your type holds | Words |
@@ -222,7 +222,7 @@ So for a `State` that holds a number, and is saved as bytes and as JSON, run the
 If it says "Nothing was recorded", it also says which word is missing or isn't needed. It may ask for `:same` on a type of yours that puts a `where` on a number, and that's as safe as the rest. Don't take its suggestions of `:lost` or of deleting saved/.
 
 **Why that's safe.** The words convert nothing. They say that old data is read as it was, which Stet can't prove of code that has changed:
-- Every version has saved a number as the same text, and all that they wrote loads as it did, including NaN and the infinities. The one difference is that versions up to c346a73 wrote -0 as 0, which still loads as 0.
+- Every version has saved a number as its decimal text, and all that they wrote loads as it did, including NaN and the infinities. The one difference is that versions up to c346a73 wrote -0 as 0, which still loads as 0.
 - `SavedNumber` is only the type through which bytes now go. The bytes are the same.
 - For an SQL row, Stet gives an infinity as an example that breaks. It's going by `read`, which now refuses one, but rows are loaded by `read_saved`, which takes all that `read` used to.
 - The test for a malformed total was reworded after 1ec21d4, and Stet can't compare the two wordings. They accept just the same totals.

@@ -40,7 +40,8 @@ test "the bounds hold at and beside multiples of a quarter turn" (seed: u64) {
 test "an angle at the limit has a sine, and anything larger is reported" {
   expect_accurate(max_angle)
   expect_accurate(max_angle.sub_float(1e-300))
-  size = each(max_angle.add_float(5e-324), number(1.1e15), number(1e22), largest, infinity)
+  size =
+    each(max_angle.add_float(5e-324), number(1.1e15), number(1e16), number(1e22), largest, infinity)
   angle = size.mul_float(each(1.0, -1.0))
   expect angle.sin() fails AngleTooLarge { .. }
   expect angle.cos() fails AngleTooLarge { .. }
