@@ -1,7 +1,7 @@
 // Saving numbers and reading them back.
 import bytes { Bytes }
 import csv { Csv, DecimalMark, RecordOptions, Separator }
-import doubledouble { DoubleDouble, one, zero }
+import doubledouble { DoubleDouble, SavedNumber, one, zero }
 import format
 import json { Json }
 import random
@@ -22,41 +22,76 @@ test "the Sun's mass is read back from CSV" {
 }
 
 data Row { first: DoubleDouble, absent: DoubleDouble?, last: DoubleDouble? }
+data SavedRow { first: SavedNumber, absent: SavedNumber?, last: SavedNumber? }
 
 Row is Json, Bytes, Csv
+SavedRow is Json, Bytes, Csv
 
-fn through_csv<T: Csv + Owned + Copy>(record: T, take sheet: csv.Writer, mark: DecimalMark) -> T {
+// JSON, bytes, and each CSV writer with each decimal mark.
+type Way = json | bytes | csv(DecimalMark) | csv_for_people(DecimalMark)
+
+const ways: List<Way> = [
+  :json,
+  :bytes,
+  :csv(:point),
+  :csv(:comma),
+  :csv_for_people(:point),
+  :csv_for_people(:comma),
+]
+
+fn Way.save<T: Json + Bytes<bytes.Anywhere> + Csv>(self, record: T) -> List<u8> {
+  match self {
+    :json => json.encode(record).into_bytes()
+    :bytes => bytes.encode(record)
+    :csv(mark) => as_csv(record, csv.Writer.for_programs(separator_for(mark)), mark)
+    :csv_for_people(mark) => as_csv(record, csv.Writer.for_people(separator_for(mark)), mark)
+  }
+}
+
+fn Way.load<T: Json + Bytes<bytes.Anywhere> + Csv + Owned + Copy>(self, file: [u8]) -> T {
+  match self {
+    :json => json.decode<T>(file)
+    :bytes => bytes.try_decode<T>(file) else panic("the bytes were refused")
+    :csv(mark) | :csv_for_people(mark) => {
+      options = RecordOptions { decimal_mark: mark, unescape_formulas: true }
+      csv.decode<T>(file.utf8_lossy(), separator_for(mark), options)[0]
+    }
+  }
+}
+
+fn as_csv<T: Csv>(record: T, take sheet: csv.Writer, mark: DecimalMark) -> List<u8> {
   sheet.use_decimal_mark(mark)
   sheet.write_header<T>()
   sheet.write_record(record)
-  options = RecordOptions { decimal_mark: mark, unescape_formulas: true }
-  csv.decode<T>(sheet.take_text(), separator_for(mark), options)[0]
+  sheet.take_text().into_bytes()
 }
 
 fn separator_for(mark: DecimalMark) -> Separator {
   if mark is :comma { ';' } else { ',' }
 }
 
-// Returns a copy from JSON, one from bytes, and one from each CSV writer with each decimal mark.
 fn saved_and_loaded<T: Json + Bytes<bytes.Anywhere> + Csv + Owned + Copy>(record: T) -> List<T> {
-  var copies: List<T> = [
-    json.decode<T>(json.encode(record)),
-    bytes.try_decode<T>(bytes.encode(record)) else panic("the bytes were refused"),
-  ]
-
-  for mark in DecimalMark.all {
-    copies.push(through_csv(record, csv.Writer.for_programs(separator_for(mark)), mark))
-    copies.push(through_csv(record, csv.Writer.for_people(separator_for(mark)), mark))
-  }
-
-  copies
+  ways.map(way => way.load<T>(way.save(record)))
 }
 
+// Both kinds of field write the same file, and both read it back. So a field can be changed from
+// one to the other.
 fn expect_read_back(x: DoubleDouble) {
-  row = Row { first: x, absent: none, last: x.neg() }
-  for copied in saved_and_loaded(row) {
-    expect is_same(copied.first, x) and copied.absent is none
-    expect copied.last is some(last) and is_same(last, x.neg())
+  for way in ways {
+    file = way.save(Row { first: x, absent: none, last: x.neg() })
+    expect file == way.save(SavedRow {
+      first: SavedNumber { number: x },
+      absent: none,
+      last: SavedNumber { number: x.neg() },
+    })
+
+    row = way.load<Row>(file)
+    expect is_same(row.first, x) and row.absent is none
+    expect row.last is some(last) and is_same(last, x.neg())
+
+    saved = way.load<SavedRow>(file)
+    expect is_same(saved.first.number, x) and saved.absent is none
+    expect saved.last is some(last) and is_same(last.number, x.neg())
   }
 }
 
@@ -118,6 +153,66 @@ test "a CSV cell is read or refused as it is for a float" {
   }
 
   expect csv.decode<Star>(text, separator, options)[0].mass.high.bits() == floats[0].mass.bits()
+}
+
+// A column of each kind, whose cells are read as a T.
+data Plain<T: Owned> { mass: T }
+data Optional<T: Owned> { mass: T? }
+data Others<T: Owned> { name: Text, others: format.Flat<Map<Text, T>> }
+
+Plain<T: Csv> is Csv
+Optional<T: Csv> is Csv
+Others<T: Csv> is Csv
+
+// Returns what each kind of column makes of a sheet, which is the text of its numbers, or
+// "refused".
+fn readings<T: Csv + Shown + Owned + Copy>(
+  text: Str,
+  separator: Separator,
+  options: RecordOptions,
+) -> List<Text> {
+  [
+    "{csv.decode<Plain<T>>(text, separator, options).map(row => row.mass)}" catch _ { "refused" },
+    "{csv.decode<Optional<T>>(text, separator, options)}" catch _ { "refused" },
+    "{csv.decode<Others<T>>(text, separator, options)}" catch _ { "refused" },
+  ]
+}
+
+// Tries each cell under every setting.
+fn expect_same_readings(some_cells: [Text]) {
+  separator: Separator = each(',', ';')
+  options = RecordOptions {
+    decimal_mark: each(none, DecimalMark.point, DecimalMark.comma),
+    trim_cells: each(false, true),
+    unescape_formulas: each(false, true),
+  }
+
+  for cell in some_cells {
+    text = "name{Char(separator)}mass\nSun{Char(separator)}\"{cell}\"\n"
+    expect readings<SavedNumber>(text, separator, options)
+      == readings<DoubleDouble>(text, separator, options)
+  }
+}
+
+test "a SavedNumber reads or refuses an odd cell as a double-double does" {
+  expect_same_readings(cells)
+}
+
+// A cell is drawn by taking one part from each of these lists.
+const parts_of_a_cell: List<List<Text>> = [
+  ["", "", "", "", " ", "'"],
+  ["", "", "-", "+"],
+  ["", "0", "1", "007", "602", "12345678901234567890123", "NaN", "inf", "Infinity"],
+  ["", "", ".", ",", ".5", ",5", ".500", ",500", ".500,5", ".3333333333333333333333333333333"],
+  ["", "", "", "e5", "E+23", "e+308", "e-7", "E-320", "e999", "e-999", "e"],
+  ["", "", "", "", "\t", "x"],
+]
+
+test "a SavedNumber reads or refuses any cell as a double-double does" (seed: u64) {
+  var rng = random.new(seed)
+  expect_same_readings(List.filled_by(20, _ => {
+    parts_of_a_cell.map(parts => parts[rng.below(parts.size)]).join("")
+  }))
 }
 
 data Single is Json { x: DoubleDouble }

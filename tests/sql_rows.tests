@@ -1,7 +1,7 @@
 // Numbers that were saved in an SQL row.
-import doubledouble { DoubleDouble, pi }
+import doubledouble { DoubleDouble, SavedNumber, pi }
 import sql { Row }
-import ./samples { is_same, landmarks, number }
+import ./samples { is_same, landmarks, largest, number }
 
 // A row of one text column.
 type TextRow { column: Text }
@@ -27,10 +27,12 @@ TextRow is sql.RowReader {
 }
 
 data Reading is Row { x: DoubleDouble }
+data SavedReading is Row { x: SavedNumber }
 
-test "a row reads back zeros, infinities and NaN" {
-  for x in landmarks.map(number) + [pi] {
+test "a row reads back zeros, infinities, NaN and large numbers, into either kind of field" {
+  for x in landmarks.map(number) + [pi, largest] {
     var row = TextRow { column: "{x}" }
     expect Reading.from_row(edit row) is some(reading) and is_same(reading.x, x)
+    expect SavedReading.from_row(edit row) is some(saved) and is_same(saved.x.number, x)
   }
 }
