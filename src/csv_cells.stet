@@ -15,3 +15,12 @@ pub DoubleDouble is csv.Csv {
     input.read_or_unfit(DoubleDouble.read_saved(cell.trim().replace(",", ".")), "must be a number")
   }
 }
+
+// A SavedNumber's cell is a DoubleDouble's, for the same reason.
+pub SavedNumber is csv.Csv {
+  fn put_to(self, edit out: csv.Out, _: format.Levels) { out.put_digits("{self}") }
+
+  fn get_from<I: Reader of csv.In>(edit input: I, depth: format.Levels) -> SavedNumber? {
+    SavedNumber { number: try csv.Csv.get_from<DoubleDouble, I>(edit input, depth) }
+  }
+}
