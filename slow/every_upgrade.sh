@@ -6,19 +6,19 @@ set -eu
 
 # A new version goes at the end of this list, once it has landed.
 for version in f1154b8 7e2b617 c346a73 03cf883 1ec21d4 7a9653d 95bb6fe; do
-  expect_upgrade $version number "$in_bytes" "$in_json"
-  expect_upgrade $version json "$in_json"
-  expect_upgrade $version untagged "$as_saved_number" "$its_default"
-  expect_upgrade $version store "$in_bytes"
-  expect_upgrade $version sql "$in_sql"
+  expect_upgrade $version number as_is "$in_bytes" "$in_json"
+  expect_upgrade $version json as_is "$in_json"
+  expect_upgrade $version untagged changed "$changed_in_json" "$its_default"
+  expect_upgrade $version store as_is "$in_bytes"
+  expect_upgrade $version sql as_is "$in_rows"
   case $version in
-    f1154b8 | 7e2b617) expect_upgrade $version csv "$in_early_csv" ;;
-    *) expect_upgrade $version csv "$in_csv" ;;
+    f1154b8 | 7e2b617) expect_upgrade $version csv as_is "$in_early_csv" ;;
+    *) expect_upgrade $version csv as_is "$in_rows" ;;
   esac
 
   case $version in
     f1154b8 | 7e2b617 | c346a73 | 03cf883) ;;
-    1ec21d4) expect_upgrade $version number_and_total "$in_bytes" "$in_json" "$first_total" ;;
-    *) expect_upgrade $version number_and_total "$in_bytes" "$in_json" ;;
+    1ec21d4) expect_upgrade $version number_and_total as_is "$in_bytes" "$in_json" "$first_total" ;;
+    *) expect_upgrade $version number_and_total as_is "$in_bytes" "$in_json" ;;
   esac
 done

@@ -3,4 +3,4 @@
 set -eu
 . test/lib/upgrading.sh
 
-expect_upgrade 95bb6fe untagged "$as_saved_number" "$its_default"
+expect_upgrade 95bb6fe untagged changed "$changed_in_json" "$its_default"

@@ -7,35 +7,43 @@ if ! git cat-file -e c346a73 2>/dev/null; then
   exit 0
 fi
 
-# Makes a project that has run and recorded test/programs/upgrades/$2 with version $1, and has then
-# added this version.
-enter_old_project() {
-  old=$(mktemp -d -p "$scratch")
-  git archive "$1" | tar -x -C "$old"
-  if [ "$2" = store ]; then kind=server; else kind=tool; fi
-  enter_new_project "$package/test/programs/upgrades/$2.stet.in" $kind "$old" &&
-    { [ $kind = server ] || sed -i 's/^limits .*/&\n  may edit data/' package.stet; } &&
-    quietly stet accept && quietly stet run && [ -d data ] &&
-    quietly stet add "$package" local/doubledouble
+# Changes the program's fields to SavedNumber. A line that begins with "// now: " takes the place of
+# the one above it, as a user's edit would.
+take_step_2() {
+  sed -i 'N; s|.*\n\( *\)// now: |\1|; P; D' src/main.stet
 }
 
-# Tries README.md's steps from version $1, for the program $2. The other arguments are its rows in
-# README.md's table. A line of the program that begins with "// now: " takes the place of the one
-# above it, as a user's edit would.
+# Tries README.md's steps from version $1, in a project that has run and recorded the program $2 in
+# test/programs/upgrades/. The other arguments are its rows in README.md's table, after $3, which is
+#   as_is    to leave the program as it is,
+#   changed  to take step 2 along with this version, or
+#   already  to have taken step 2 with the earlier one.
 expect_upgrade() (
-  version=$1 program=$2
-  shift 2
-  words=$(words_for "$@") && enter_old_project "$version" "$program" &&
-    sed -i 'N; s|.*\n\( *\)// now: |\1|; P; D' src/main.stet &&
+  version=$1 program=$2 fields=$3
+  shift 3
+  if [ "$program" = store ]; then kind=server; else kind=tool; fi
+  old=$(mktemp -d -p "$scratch")
+  git archive "$version" | tar -x -C "$old"
+
+  words=$(words_for "$version" "$@") &&
+    enter_new_project "$package/test/programs/upgrades/$program.stet.in" $kind "$old" &&
+    { [ $kind = server ] || sed -i 's/^limits .*/&\n  may edit data/' package.stet; } &&
+    { [ "$fields" != already ] || take_step_2; } &&
+    quietly stet accept && quietly stet run && [ -d data ] &&
+    quietly stet add "$package" local/doubledouble &&
+    { [ "$fields" != changed ] || take_step_2; } &&
     quietly stet accept $words && expect_build_and_release ||
-    { echo "FAILED: $program from $version"; exit 1; }
+    { echo "FAILED: $program ($fields) from $version"; exit 1; }
 )
 
-in_bytes="A number in bytes or a store"
-in_json="A number in JSON"
-as_saved_number='A number that step 2 made a `SavedNumber`'
-its_default="A default for such a number"
-in_early_csv="A number in CSV that was recorded before c346a73"
-in_csv="A number in CSV that was recorded since then"
-in_sql="A number in an SQL row"
-first_total="A total that was recorded at 1ec21d4"
+in_bytes='A `DoubleDouble` in bytes or a store'
+in_json='A `DoubleDouble` in JSON'
+in_rows='A `DoubleDouble` in CSV or an SQL row'
+changed_in_bytes='A number that step 2 changed, in bytes or a store'
+changed_in_json='A number that step 2 changed, in JSON'
+changed_in_rows='A number that step 2 changed, in CSV or an SQL row'
+already_in_csv='What was already a `SavedNumber`, in CSV'
+already_elsewhere='What was already a `SavedNumber`, anywhere else'
+its_default='A default for any number, except in an SQL row'
+in_early_csv='Any number in CSV that was recorded before c346a73'
+first_total='A total that was recorded at 1ec21d4'
