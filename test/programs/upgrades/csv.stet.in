@@ -2,8 +2,10 @@
 import csv { Csv }
 import io
 import local/doubledouble { DoubleDouble, one, pi, zero }
+// now: import local/doubledouble { SavedNumber, one, pi, zero }
 
 data State { x: DoubleDouble }
+// now: data State { x: SavedNumber }
 
 State is Csv { is_saved = true }
 
@@ -13,6 +15,7 @@ fn main() {
     var sheet = csv.Writer.for_programs(',')
     sheet.write_header<State>()
     for x in [pi, zero.div(zero), one.neg().div(zero)] { sheet.write_record(State { x }) }
+    // now: for x in [pi, zero.div(zero), one.neg().div(zero)] { sheet.write_record(State { x: SavedNumber { number: x } }) }
     io.save("data/xs.csv", sheet.take_text())
   }
 

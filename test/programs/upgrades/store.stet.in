@@ -3,8 +3,10 @@ import server/rules
 import server/saved_state
 import server/store
 import local/doubledouble { DoubleDouble, one, pi, zero }
+// now: import local/doubledouble { SavedNumber, one, pi, zero }
 
 type State { xs: store.Table<Int, DoubleDouble> = store.Table() }
+// now: type State { xs: store.Table<Int, SavedNumber> = store.Table() }
 
 State is store.Tables
 
@@ -19,6 +21,7 @@ fn main() {
     if database.state().xs.size() == 0 {
       database.change(rules.no_caller(), (state, _) => {
         for i, x in [pi, zero.div(zero), one.neg().div(zero)] { state.xs.put(i, x) }
+        // now: for i, x in [pi, zero.div(zero), one.neg().div(zero)] { state.xs.put(i, SavedNumber { number: x }) }
       })
     }
 
