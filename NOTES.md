@@ -1,15 +1,14 @@
 # Notes
 
 ## Open questions
-- **Is following JSON's setting worth what it costs?** The ticket says that everything is written as it was, and that JSON refuses NaN only when it's asked to. Stet lets a package do the second only with a reader of its own, and a type that has one is never left out by `omits_defaults`, can't be in an `:untagged` variant, and is slow to read among very many unknown names. I kept the refusal. `SavedNumber` has the old behavior in those places, and README.md says when to use it.
-- **Do TOML, YAML and CBOR still load a saved NaN?** They aren't in this copy of Stet. Stet reads a query through the same function as a format that it has no special case for, and a query has to refuse NaN. So they may refuse it too, against rule 13, unless the field is a `SavedNumber`. README.md gives that step.
+- **Is a slow upgrade acceptable?** From f3ce605, README.md's step 3 takes about ten minutes for a `DoubleDouble` in bytes or a store, while Stet tries a proof that it can't finish. A trial that sent bytes through a new type of their own cut that to under half a minute. I left it out, since it would change the words from every earlier version, and an SQL row would be just as slow. README.md warns of the wait.
 
 ## Rules that must always hold
 1. Every 64-bit integer, signed or unsigned, converts in and back out unchanged.
 2. The correction never exceeds half a unit in the leading float's last place.
 3. An angle that's too large to reduce accurately is reported, and no other angle is refused. Wrapping is no exception.
 4. No answer is further from the truth than its operation's documentation says.
-5. A number that I print or save reads back as the same number, including the sign of a zero.
+5. A number that I print or save reads back as the same number, including the sign of a zero, whether its field is a double-double or a `SavedNumber`.
 6. An overflow or an undefined result never looks like an ordinary number, and never crashes my program.
 7. The report of an angle is at most 120 characters long, and never contradicts itself.
 8. The same terms give the very same answer, whatever their order, and however they're shared among totals.
@@ -17,10 +16,11 @@
 10. Saving and loading a total changes no later answer.
 11. A program in a project of its own can use any documented operations, alone or together, and be built and released.
 12. Each example in README.md, copied into a new project, builds, releases, and prints what it shows.
-13. Whatever I saved, with this version or an earlier one, still loads as it did, including NaN and the infinities. From any earlier version, README.md's steps get my program building and releasing again.
+13. Whatever I saved, with this version or an earlier one, still loads as it did, including NaN and the infinities. That covers the readers in README.md's table. From any earlier version, README.md's steps get my program building and releasing again.
 14. A wrapped angle is never outside the range from `-pi` to `pi`, so wrapping it again changes nothing.
 15. A wrapped angle points the same way as the angle that was given, to within its documented error.
 16. A reader that refuses NaN and the infinities for a float refuses them for a double-double, unless README.md names it.
+17. Changing a field from a double-double to a `SavedNumber` never stops what I saved from loading as it did.
 
 ## Other rules
 - An angle is too large to reduce accurately if its size is over 1e15 radians. Past that, the rounding of the angle alone leaves its sine with no more correct digits than an ordinary float has.

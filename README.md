@@ -168,7 +168,7 @@ fn main() {
 }
 ```
 
-**A `SavedNumber` loads NaN and the infinities in every reader, under any setting,** unless you give it a `where` as below. It holds a double-double in its field `number`, and is written as the same text. Use it where Stet doesn't let a `DoubleDouble` both follow the reader's setting and do what you need:
+**A `SavedNumber` loads NaN and the infinities in every reader, under any setting,** unless you give it a `where` as below. It holds a double-double in its field `number`, and is written as the same text. In CSV it takes just the cells that a `DoubleDouble` does, under every setting. So what you saved as a `DoubleDouble` still loads if you change its field, though for a recorded type Stet asks for a `stet accept`. Use it where Stet doesn't let a `DoubleDouble` both follow the reader's setting and do what you need:
 - An `:untagged` JSON variant can't hold a `DoubleDouble`.
 - `omits_defaults` doesn't leave one out.
 - Some JSON readers track the names that a record doesn't have, and each `DoubleDouble` then takes time in proportion to how many they've met. So 10,000 such names and 10,000 numbers take 0.05 s, and 100,000 of each take 14 s. That's so with `ignores_unknown_names`, with a flattened Map, and with a `json.Unknown` under `decode_saved`.
@@ -270,8 +270,9 @@ No error bound is proved. They're all under "Only tested" below.
 - A wrapped angle points the same way as the one given, to within its bound, and is at the right end of the range. The negative of an angle gives the negative of its answer. The tests include the numbers nearest to multiples of π, small and large. A search for the worst error has seen 15% of the bound.
 - Comparing, `from_sum`, `ldexp`, rounding to a whole number, and `to_int` or `to_u64` of a number that didn't come from an integer are exact.
 - A sum, a mean, a dot product or a total gives what `parse` reads from the exact answer, including overflow, underflow, ties and terms that cancel to 0. The tests write out that answer's digits and read them. A norm's bound and its special cases are only tested too, and so is which saved totals are refused.
-- A project of its own can build and release each example here, and a program that uses every operation, and can take a newer version by the steps above. `stet test --scripts` tries those, with three earlier versions from git's history. slow/every_upgrade.sh tries each earlier version with each way of saving, and slow/each_operation_alone.sh tries each operation by itself.
+- A project of its own can build and release each example here, and a program that uses every operation, and can take a newer version by the steps above. `stet test --scripts` tries those, with four earlier versions from git's history. slow/every_upgrade.sh tries each earlier version with each way of saving, including the steps that take minutes, and slow/each_operation_alone.sh tries each operation by itself.
 - Printed digits are correctly rounded, and a number that's printed or saved reads back as the same number, including the sign of a zero.
+- A `SavedNumber` writes the same JSON, bytes and CSV as a `DoubleDouble`, and each reads what the other wrote. In CSV the two take the same cells, and give the same numbers. That's tried on drawn cells, with each decimal mark and each setting that changes a cell.
 - Each reader takes or refuses NaN and the infinities as the table above says. JSON, CSV and options are compared with a float's in every mix of capitals, and test/server.sh tries a server.
 - The report of an angle gives its leading float, and never names an accepted angle as the refused one.
 - An overflow gives an infinity, though an answer within its error bound of the largest number may go either way. Apart from what's proved above, zeros, infinities and NaN come out of each calculation as they do for an F64.
