@@ -205,7 +205,7 @@ These steps are the same from every earlier version. Take them before you change
 
 | What your type holds | From before f3ce605 | From f3ce605 |
 |-|-|-|
-| A `DoubleDouble` in bytes or a store | `DoubleDouble=SavedNumber SavedNumber:same State:same` | `DoubleDouble:same SavedNumber:same` |
+| A `DoubleDouble` in bytes or a store | `DoubleDouble=SavedNumber SavedNumber:same State:same` | `SavedNumber:same` |
 | A `DoubleDouble` in JSON | `State:same` | `DoubleDouble:same` |
 | A `DoubleDouble` in CSV or an SQL row | `DoubleDouble:same` | `DoubleDouble:same` |
 | A number that step 2 changed, in bytes or a store | `DoubleDouble=SavedNumber SavedNumber:same` | `SavedNumber:same State:same` |
@@ -213,7 +213,7 @@ These steps are the same from every earlier version. Take them before you change
 | A number that step 2 changed, in CSV or an SQL row | `DoubleDouble=SavedNumber SavedNumber:same` | `DoubleDouble=SavedNumber SavedNumber:same` |
 | What was already a `SavedNumber`, in CSV | | `State:same` |
 | What was already a `SavedNumber`, anywhere else | | `SavedNumber:same` |
-| A default for any number, except in an SQL row | `State:same` | `State:same` |
+| A default for any number, except in a store or an SQL row | `State:same` | `State:same` |
 | Any number in CSV that was recorded before c346a73 | `State:same`, in place of the other rows for CSV | |
 | A total that was recorded at 1ec21d4 | `saved:same` | |
 

@@ -44,6 +44,6 @@ changed_in_json='A number that step 2 changed, in JSON'
 changed_in_rows='A number that step 2 changed, in CSV or an SQL row'
 already_in_csv='What was already a `SavedNumber`, in CSV'
 already_elsewhere='What was already a `SavedNumber`, anywhere else'
-its_default='A default for any number, except in an SQL row'
+its_default='A default for any number, except in a store or an SQL row'
 in_early_csv='Any number in CSV that was recorded before c346a73'
 first_total='A total that was recorded at 1ec21d4'
