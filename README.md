@@ -197,7 +197,7 @@ fn main() {
 Your own code can say `must only panic explicitly`. It can't say `must not panic` and call most of this package, since Stet doesn't use the package's proofs for that line.
 
 ## Taking a newer version
-These steps are the same from every earlier version. Take them before you change any saved type of your own, since step 3 would vouch for that change too.
+These steps work from every earlier version. Take them before you change any saved type of your own, since step 3 would vouch for that change too.
 
 1. Run the same `stet add` again.
 2. If you have a `DoubleDouble` in an `:untagged` JSON variant, make it a `SavedNumber`, which is read and written there just as a `DoubleDouble` used to be. So for input that you don't trust, give it the `where` above. Do the same wherever else the list under `SavedNumber` matters to you. If you call `DoubleDouble.read` on text that may be NaN or an infinity, call `read_saved`.
@@ -225,7 +225,7 @@ So for a `State` that holds a `DoubleDouble`, and is saved as bytes and as JSON,
 
 **Step 3 can take ten minutes or more, and prints nothing meanwhile.** That's so for a `DoubleDouble` in an SQL row, and from f3ce605 for one in bytes or a store. Stet spends the time on a proof that it can't finish, even when it has the words. A check or a build does the same until you've accepted, so accept first, and let it finish.
 
-If it says "Nothing was recorded", it also says which word is missing or isn't needed. It may ask for `:same` on a type of yours that puts a `where` on a number, and that's as safe as the rest. Don't take its suggestions of `:lost` or of deleting saved/.
+If `stet accept` says "Nothing was recorded", it also says which word is missing or isn't needed. It may ask for `:same` on a type of yours that puts a `where` on a number, and that's as safe as the rest. Don't take its suggestions of `:lost` or of deleting saved/.
 
 **Why that's safe.** The words convert nothing. They say that old data is read as it was, which Stet can't prove of code that has changed:
 - Every version has saved a number as its decimal text, and all that they wrote loads as it did, including NaN and the infinities. The one difference is that versions up to c346a73 wrote -0 as 0, which still loads as 0.
