@@ -7,20 +7,6 @@ import json { Json }
 import random
 import ./samples { draw_any, is_same, landmarks, largest, number }
 
-data Star { name: Text, mass: DoubleDouble }
-
-Star is Csv
-
-test "the Sun's mass is read back from CSV" {
-  sun = Star { name: "Sun", mass: DoubleDouble.parse("1.989e30") }
-  var sheet = csv.Writer.for_programs(',')
-  sheet.write_header<Star>()
-  sheet.write_record(sun)
-  text = sheet.take_text()
-  expect text == "name,mass\r\nSun,1.989e+30\r\n"
-  expect csv.decode<Star>(text, ',') == [sun]
-}
-
 data Row { first: DoubleDouble, absent: DoubleDouble?, last: DoubleDouble? }
 data SavedRow { first: SavedNumber, absent: SavedNumber?, last: SavedNumber? }
 
@@ -133,88 +119,6 @@ test "a 0 that an earlier version saved, for either zero, loads as a positive ze
   for point in points { expect angle_and_reciprocal(point) == "3.14159 Infinity" }
 }
 
-data FloatStar { name: Text, mass: F64 }
-
-FloatStar is Csv
-
-const cells: List<Text> = [
-  "", "ten", " 1.5\t", "1,5", "1.500", "1,500", "1.500,5", "1,500.5", "+.5", "007", "-INF",
-  "1e-999", "1e999", "1.5e-5", "1e5", "6.02E+23", "6,02e23", "-0", "-0,0", "-1e-999",
-]
-
-test "a CSV cell is read or refused as it is for a float" {
-  separator: Separator = each(',', ';')
-  mark: DecimalMark? = each(none, DecimalMark.point, DecimalMark.comma)
-  options = RecordOptions { decimal_mark: mark }
-  text = "name{Char(separator)}mass\nSun{Char(separator)}\"{each(cells)}\"\n"
-  floats = csv.decode<FloatStar>(text, separator, options) catch csv.RecordError(_) {
-    expect csv.decode<Star>(text, separator, options) fails csv.RecordError { column: "mass", .. }
-    return
-  }
-
-  expect csv.decode<Star>(text, separator, options)[0].mass.high.bits() == floats[0].mass.bits()
-}
-
-// A column of each kind, whose cells are read as a T.
-data Plain<T: Owned> { mass: T }
-data Optional<T: Owned> { mass: T? }
-data Others<T: Owned> { name: Text, others: format.Flat<Map<Text, T>> }
-
-Plain<T: Csv> is Csv
-Optional<T: Csv> is Csv
-Others<T: Csv> is Csv
-
-// Returns what each kind of column makes of a sheet, which is the text of its numbers, or
-// "refused".
-fn readings<T: Csv + Shown + Owned + Copy>(
-  text: Str,
-  separator: Separator,
-  options: RecordOptions,
-) -> List<Text> {
-  [
-    "{csv.decode<Plain<T>>(text, separator, options).map(row => row.mass)}" catch _ { "refused" },
-    "{csv.decode<Optional<T>>(text, separator, options)}" catch _ { "refused" },
-    "{csv.decode<Others<T>>(text, separator, options)}" catch _ { "refused" },
-  ]
-}
-
-// Tries each cell under every setting.
-fn expect_same_readings(some_cells: [Text]) {
-  separator: Separator = each(',', ';')
-  options = RecordOptions {
-    decimal_mark: each(none, DecimalMark.point, DecimalMark.comma),
-    trim_cells: each(false, true),
-    unescape_formulas: each(false, true),
-  }
-
-  for cell in some_cells {
-    text = "name{Char(separator)}mass\nSun{Char(separator)}\"{cell}\"\n"
-    expect readings<SavedNumber>(text, separator, options)
-      == readings<DoubleDouble>(text, separator, options)
-  }
-}
-
-test "a SavedNumber reads or refuses an odd cell as a double-double does" {
-  expect_same_readings(cells)
-}
-
-// A cell is drawn by taking one part from each of these lists.
-const parts_of_a_cell: List<List<Text>> = [
-  ["", "", "", "", " ", "'"],
-  ["", "", "-", "+"],
-  ["", "0", "1", "007", "602", "12345678901234567890123", "NaN", "inf", "Infinity"],
-  ["", "", ".", ",", ".5", ",5", ".500", ",500", ".500,5", ".3333333333333333333333333333333"],
-  ["", "", "", "e5", "E+23", "e+308", "e-7", "E-320", "e999", "e-999", "e"],
-  ["", "", "", "", "\t", "x"],
-]
-
-test "a SavedNumber reads or refuses any cell as a double-double does" (seed: u64) {
-  var rng = random.new(seed)
-  expect_same_readings(List.filled_by(20, _ => {
-    parts_of_a_cell.map(parts => parts[rng.below(parts.size)]).join("")
-  }))
-}
-
 data Single is Json { x: DoubleDouble }
 
 test "JSON holds NaN and the infinities as a float's words" {
@@ -260,26 +164,4 @@ test "bytes hold a number as its text, as every earlier version's did" (seed: u6
   for x in landmarks.map(number) + [draw_any(edit rng)] {
     expect bytes.encode(x) == bytes.encode("{x}")
   }
-}
-
-data Cell is Csv { x: DoubleDouble }
-
-fn sheet_for_people(x: DoubleDouble) -> Text {
-  var sheet = csv.Writer.for_people(',')
-  sheet.write_header<Cell>()
-  sheet.write_record(Cell { x })
-  sheet.take_text()
-}
-
-test "a third that's written for people is marked, and is read back by removing the mark" {
-  third = one.div(number(3.0))
-  text = sheet_for_people(third)
-  expect text == "x\r\n\"'0.333333333333333333333333333333332\"\r\n"
-  expect is_same(csv.decode<Cell>(text, ',', RecordOptions { unescape_formulas: true })[0].x, third)
-  expect csv.decode<Cell>(text, ',') fails csv.RecordError { column: "x", .. }
-}
-
-test "a number is marked for people if it has over 15 significant digits" {
-  expect not sheet_for_people(DoubleDouble.parse("0.123456789012345")).has('\'')
-  expect sheet_for_people(DoubleDouble.parse("0.1234567890123456")).has('\'')
 }

@@ -1,0 +1,18 @@
+// The records that the tests of saving share. T is the kind of field: a double-double, a
+// SavedNumber, or a float to compare them with.
+import csv { Csv }
+import doubledouble { SavedNumber }
+import json { Json }
+
+pub data One<T: Owned> { x: T }
+
+pub One<T: Json> is Json
+pub One<T: Csv> is Csv
+
+pub data Star<T: Owned> { name: Text, mass: T }
+
+pub Star<T: Json> is Json
+pub Star<T: Csv> is Csv
+
+// The condition that README.md gives for a SavedNumber that comes from outside.
+pub type Finite = SavedNumber where it.number.is_finite()
