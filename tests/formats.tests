@@ -119,46 +119,6 @@ test "a 0 that an earlier version saved, for either zero, loads as a positive ze
   for point in points { expect angle_and_reciprocal(point) == "3.14159 Infinity" }
 }
 
-data Single is Json { x: DoubleDouble }
-
-test "JSON holds NaN and the infinities as a float's words" {
-  text = "\{\"x\":\"{each("NaN", "Infinity", "-Infinity")}\"}"
-  expect json.encode(json.decode<Single>(text)) == text
-}
-
-type Tagged = single(Single) | nothing
-
-Tagged is Json { tag = :member("kind") }
-
-data Nested is Json {
-  tagged: Tagged,
-  pair: (DoubleDouble, DoubleDouble),
-  rest: format.Flat<Single>,
-}
-
-test "JSON goes on from the right place after NaN or an infinity" {
-  nested = json.decode<Nested>(
-    `{"tagged":{"x":"NaN","kind":"single"},"x":"Infinity","pair":["-Infinity",0.1]}`
-  )
-  expect json.encode(nested)
-    == `{"tagged":{"kind":"single","x":"NaN"},"pair":["-Infinity","0.1"],"x":"Infinity"}`
-}
-
-test "JSON says why a value isn't a number" {
-  (value, reason) = each(
-    (`"ten"`, "must be a decimal number"),
-    (`1e999`, "must be a decimal number"),
-    (`true`, "must be a string"),
-  )
-
-  _ = json.decode<Single>("\{\"x\":{value}}") catch problem {
-    expect "{problem}" == "\"x\": {reason}"
-    return
-  }
-
-  panic("{value} was read")
-}
-
 test "bytes hold a number as its text, as every earlier version's did" (seed: u64) {
   var rng = random.new(seed)
   for x in landmarks.map(number) + [draw_any(edit rng)] {

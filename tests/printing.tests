@@ -1,8 +1,7 @@
 import doubledouble { DoubleDouble, one, zero }
-import json { Json }
 import random
 import ./real { decimal, error, exact }
-import ./samples { draw, draw_any, infinity, landmarks, largest, nan, number }
+import ./samples { draw_any, infinity, landmarks, largest, nan, number }
 
 fn reprinted(text: Str) -> Text { "{DoubleDouble.parse(text)}" }
 
@@ -110,24 +109,6 @@ test "zeros, infinities and NaN are written as floats are, except that -0 prints
   }
 
   expect infinity.neg().to_scientific(3) == "-Infinity" and nan.to_scientific(3) == "NaN"
-}
-
-data Body { position: DoubleDouble }
-
-Body is Json
-
-test "JSON keeps every digit" (seed: u64) {
-  var rng = random.new(seed)
-  for position in [draw(edit rng, -100, 100), zero, infinity.neg()] {
-    expect json.decode<Body>(json.encode(Body { position })).position == position
-  }
-}
-
-test "JSON is read from a number or a string, and refused if it's neither" {
-  tenth = DoubleDouble.parse("0.1")
-  expect json.decode<Body>(each(`{"position":0.1}`, `{"position":"0.1"}`)).position == tenth
-  expect json.decode<Body>(`{"position":"NaN"}`).position.is_nan()
-  expect json.decode<Body>(`{"position":"ten"}`) fails _
 }
 
 // The first digit's place starts from the leading float's exponent, which is furthest out here.

@@ -1,10 +1,10 @@
 // Numbers as cells of a CSV file.
 import csv { Csv, DecimalMark, RecordOptions, Separator }
-import doubledouble { DoubleDouble, SavedNumber, one, zero }
+import doubledouble { DoubleDouble, SavedNumber, one }
 import format
 import random
 import ../samples { is_same, largest, number }
-import ./records { Finite, One, Star }
+import ./records { DefaultStar, Finite, One, Star }
 
 fn written<T: Csv>(take sheet: csv.Writer, record: T) -> Text {
   sheet.write_header<T>()
@@ -77,14 +77,12 @@ test "a large SavedNumber is read back from a sheet for people that has a decima
 
 // Which cells are read.
 
-data DefaultMass is Csv { mass: SavedNumber = SavedNumber { number: zero } }
-
 test "a spreadsheet's exponent is read in every kind of SavedNumber column" {
   (cell, printed) = each(("6.02E+23", "6.02e+23"), ("1E5", "100000"))
   expect "{mass_from<SavedNumber>(cell)}" == printed
   expect mass_from<SavedNumber?>(cell) is some(mass) and "{mass}" == printed
   expect "{mass_from<Finite>(cell)}" == printed
-  expect "{csv.decode<DefaultMass>("name,mass\nSun,{cell}\n", ',')[0].mass}" == printed
+  expect "{csv.decode<DefaultStar>("name,mass\nSun,{cell}\n", ',')[0].mass}" == printed
 }
 
 test "a cell that isn't a number, or that overflows, is refused" {

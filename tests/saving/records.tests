@@ -1,7 +1,7 @@
 // The records that the tests of saving share. T is the kind of field: a double-double, a
 // SavedNumber, or a float to compare them with.
 import csv { Csv }
-import doubledouble { SavedNumber }
+import doubledouble { SavedNumber, zero }
 import json { Json }
 
 pub data One<T: Owned> { x: T }
@@ -13,6 +13,11 @@ pub data Star<T: Owned> { name: Text, mass: T }
 
 pub Star<T: Json> is Json
 pub Star<T: Csv> is Csv
+
+pub data DefaultStar { name: Text, mass: SavedNumber = SavedNumber { number: zero } }
+
+pub DefaultStar is Json { omits_defaults = true }
+pub DefaultStar is Csv
 
 // The condition that README.md gives for a SavedNumber that comes from outside.
 pub type Finite = SavedNumber where it.number.is_finite()
