@@ -1,4 +1,4 @@
-// Only has its row recorded. tests/sql_rows.tests reads some.
+// Only has its row recorded. tests/saving/sql_rows.tests reads some.
 import io
 import sql
 import local/doubledouble { DoubleDouble, pi }

@@ -1,7 +1,8 @@
 // Numbers that were saved in an SQL row.
 import doubledouble { DoubleDouble, SavedNumber, pi }
 import sql { Row }
-import ./samples { is_same, landmarks, largest, number }
+import ../samples { is_same, landmarks, largest, number }
+import ./records { One }
 
 // A row of one text column.
 type TextRow { column: Text }
@@ -26,13 +27,10 @@ TextRow is sql.RowReader {
   fn item_is_repeated(edit self) {}
 }
 
-data Reading is Row { x: DoubleDouble }
-data SavedReading is Row { x: SavedNumber }
-
 test "a row reads back zeros, infinities, NaN and large numbers, into either kind of field" {
   for x in landmarks.map(number) + [pi, largest] {
     var row = TextRow { column: "{x}" }
-    expect Reading.from_row(edit row) is some(reading) and is_same(reading.x, x)
-    expect SavedReading.from_row(edit row) is some(saved) and is_same(saved.x.number, x)
+    expect One<DoubleDouble>.from_row(edit row) is some(reading) and is_same(reading.x, x)
+    expect One<SavedNumber>.from_row(edit row) is some(saved) and is_same(saved.x.number, x)
   }
 }

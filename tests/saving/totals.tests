@@ -3,8 +3,8 @@ import bytes { Bytes }
 import doubledouble { Total, max_terms }
 import json { Json }
 import random
-import ./exact_sums { draw_factors, draw_terms }
-import ./samples { infinity, is_same, landmarks, largest, number }
+import ../exact_sums { draw_factors, draw_terms }
+import ../samples { infinity, is_same, landmarks, largest, number }
 
 data Checkpoint { step: Int, total: Total }
 

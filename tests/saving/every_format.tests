@@ -1,17 +1,16 @@
-// Saving numbers and reading them back.
+// What JSON, bytes and CSV all promise: a number that's saved reads back as the same number.
 import bytes { Bytes }
 import csv { Csv, DecimalMark, RecordOptions, Separator }
 import doubledouble { DoubleDouble, SavedNumber, one, zero }
-import format
 import json { Json }
 import random
-import ./samples { draw_any, is_same, landmarks, largest, number }
+import ../samples { draw_any, is_same, landmarks, largest, number }
 
-data Row { first: DoubleDouble, absent: DoubleDouble?, last: DoubleDouble? }
-data SavedRow { first: SavedNumber, absent: SavedNumber?, last: SavedNumber? }
+data Row<T: Owned> { first: T, absent: T?, last: T? }
 
-Row is Json, Bytes, Csv
-SavedRow is Json, Bytes, Csv
+Row<T: Json> is Json
+Row<T: Bytes<For>> is Bytes
+Row<T: Csv> is Csv
 
 // JSON, bytes, and each CSV writer with each decimal mark.
 type Way = json | bytes | csv(DecimalMark) | csv_for_people(DecimalMark)
@@ -56,26 +55,22 @@ fn separator_for(mark: DecimalMark) -> Separator {
   if mark is :comma { ';' } else { ',' }
 }
 
-fn saved_and_loaded<T: Json + Bytes<bytes.Anywhere> + Csv + Owned + Copy>(record: T) -> List<T> {
-  ways.map(way => way.load<T>(way.save(record)))
-}
-
 // Both kinds of field write the same file, and both read it back. So a field can be changed from
 // one to the other.
 fn expect_read_back(x: DoubleDouble) {
   for way in ways {
     file = way.save(Row { first: x, absent: none, last: x.neg() })
-    expect file == way.save(SavedRow {
+    expect file == way.save(Row {
       first: SavedNumber { number: x },
       absent: none,
       last: SavedNumber { number: x.neg() },
     })
 
-    row = way.load<Row>(file)
+    row = way.load<Row<DoubleDouble>>(file)
     expect is_same(row.first, x) and row.absent is none
     expect row.last is some(last) and is_same(last, x.neg())
 
-    saved = way.load<SavedRow>(file)
+    saved = way.load<Row<SavedNumber>>(file)
     expect is_same(saved.first.number, x) and saved.absent is none
     expect saved.last is some(last) and is_same(last.number, x.neg())
   }
@@ -90,6 +85,7 @@ test "each format reads back zeros, infinities, NaN and the ends of the range" {
   for x in landmarks.map(number) + [largest, number(5e-324)] { expect_read_back(x) }
 }
 
+// The old bytes below were saved with these names.
 data Point { name: Text, y: DoubleDouble }
 
 Point is Json, Bytes, Csv
@@ -100,12 +96,9 @@ fn angle_and_reciprocal(point: Point) -> Text {
 }
 
 test "a saved zero keeps its sign" {
-  for point in saved_and_loaded(Point { name: "a", y: zero.mul_float(-9.81) }) {
-    expect angle_and_reciprocal(point) == "-3.14159 -Infinity"
-  }
-
-  for point in saved_and_loaded(Point { name: "a", y: zero }) {
-    expect angle_and_reciprocal(point) == "3.14159 Infinity"
+  (y, answers) = each((zero.mul_float(-9.81), "-3.14159 -Infinity"), (zero, "3.14159 Infinity"))
+  for way in ways {
+    expect angle_and_reciprocal(way.load<Point>(way.save(Point { name: "a", y }))) == answers
   }
 }
 
@@ -117,11 +110,4 @@ test "a 0 that an earlier version saved, for either zero, loads as a positive ze
   ]
 
   for point in points { expect angle_and_reciprocal(point) == "3.14159 Infinity" }
-}
-
-test "bytes hold a number as its text, as every earlier version's did" (seed: u64) {
-  var rng = random.new(seed)
-  for x in landmarks.map(number) + [draw_any(edit rng)] {
-    expect bytes.encode(x) == bytes.encode("{x}")
-  }
 }

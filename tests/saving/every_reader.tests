@@ -1,28 +1,12 @@
-// NaN and the infinities, given to readers that may refuse them.
+// What every reader promises, under each of its settings. Each is given the same text for a float
+// and for a double-double.
 import cli { Cli }
 import csv { Csv }
 import doubledouble { DoubleDouble }
 import json { Json }
 import random
-import ./samples { draw_any, is_same, number }
-
-data One is Json, Csv { x: DoubleDouble }
-
-One is Cli { x as "--x" }
-
-const tenth = "0.100000000000000000000000000000"
-
-fn untrusted<T: Json + Owned>(text: Str) -> T { json.decode<T>(text, accepts_non_finite: false) }
-
-test "a command's option can't be NaN or an infinity" {
-  expect cli.parse<One>("tool", ["--x", "0.1"]).x.to_fixed(30) == tenth
-  expect cli.parse<One>("tool", ["--x", each("nan", "Infinity")]) fails cli.Error {
-    name: "--x",
-    ..,
-  }
-}
-
-// Each reader is given the same text for a float and for a double-double.
+import ../samples { draw_any, is_same, number }
+import ./records { One }
 
 type Reader =
   | json
@@ -36,15 +20,11 @@ type Reader =
   | command
   | csv
 
-data Float is Json, Csv { x: F64 }
-
-Float is Cli { x as "--x" }
-
 fn Reader.read<T: Json + Cli + Csv + Owned + Copy>(self, text: Str) -> T? {
   message = json.object().put("x", text).finish()
   some(match self {
     :json => json.decode<T>(message)
-    :untrusted_json => untrusted<T>(message)
+    :untrusted_json => json.decode<T>(message, accepts_non_finite: false)
     :strict_json => json.decode_strict<T>(message)
     :untrusted_strict_json => json.decode_strict<T>(message, accepts_non_finite: false)
     :parsed_json => json.parse(message).root().decode<T>()
@@ -68,7 +48,7 @@ test "each reader takes or refuses NaN and the infinities as it does for a float
   reader = each(Reader.all)
   for word in ["nan", "inf", "infinity"].flat_map(in_any_case) {
     for text in ["{word}", "+{word}", "-{word}", " {word}", "{word} "] {
-      match (reader.read<Float>(text), reader.read<One>(text)) {
+      match (reader.read<One<F64>>(text), reader.read<One<DoubleDouble>>(text)) {
         (some(float), some(one)) => expect is_same(one.x, number(float.x))
         (float, one) => expect float is none and one is none
       }
@@ -80,9 +60,10 @@ test "each reader keeps all the digits of a finite number, and the sign of a zer
   var rng = random.new(seed)
   for x in [draw_any(edit rng), number(0.0), number(-0.0)] {
     for reader in Reader.all {
-      expect reader.read<One>("{x}") is some(one) and is_same(one.x, x)
+      expect reader.read<One<DoubleDouble>>("{x}") is some(one) and is_same(one.x, x)
     }
 
-    expect is_same(untrusted<One>("\{\"x\":{x}}").x, x)
+    unquoted = "\{\"x\":{x}}"
+    expect is_same(json.decode<One<DoubleDouble>>(unquoted, accepts_non_finite: false).x, x)
   }
 }
