@@ -89,6 +89,16 @@ test "a cell that isn't a number, or that overflows, is refused" {
   expect mass_from<SavedNumber>(each("ten", "1e999")) fails csv.RecordError { column: "mass", .. }
 }
 
+test "either kind of field says why a cell is refused" {
+  (cell, why) = each(
+    ("ten", "mass: must be a number, on line 2"),
+    ("", "mass: is empty, but must be a number, on line 2"),
+  )
+
+  expect ("{mass_from<DoubleDouble>(cell)}" catch problem { "{problem}" }) == why
+  expect ("{mass_from<SavedNumber>(cell)}" catch problem { "{problem}" }) == why
+}
+
 test "an empty cell is none in an optional column" { expect mass_from<SavedNumber?>("") is none }
 
 test "NaN and the infinities are read, unless the column has to be finite" {

@@ -59,6 +59,27 @@ test "JSON says why a value isn't a number" {
   panic("{value} was read")
 }
 
+// Returns how a mass prints as a T, or why it's refused.
+fn mass_from<T: Json + Shown + Owned + Copy>(value: Str) -> Text {
+  "{json.decode<Star<T>>(`{"name":"Sun","mass":` + value + "}").mass}" catch problem { "{problem}" }
+}
+
+test "only a SavedNumber takes other spellings of NaN and the infinities" {
+  (value, printed) = each((`"nan"`, "NaN"), (`"inf"`, "Infinity"))
+  expect mass_from<SavedNumber>(value) == printed
+  expect mass_from<DoubleDouble>(value) == `"mass": must be a number`
+}
+
+test "both kinds of field refuse a word or an overflow, and read a large number" {
+  (value, answer) = each(
+    (`"ten"`, `"mass": must be a decimal number`),
+    ("1e999", `"mass": must be a decimal number`),
+    ("1.989e30", "1.989e+30"),
+  )
+
+  expect mass_from<SavedNumber>(value) == answer and mass_from<DoubleDouble>(value) == answer
+}
+
 // Untrusted messages.
 
 fn untrusted<T: Json + Owned>(text: Str) -> T { json.decode<T>(text, accepts_non_finite: false) }
