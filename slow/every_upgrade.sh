@@ -1,11 +1,10 @@
 #!/bin/sh
-# Takes this version, by README.md's steps, from each earlier one and with each way of saving. Run
+# Takes this version, by UPGRADING.md's steps, from each earlier one and with each way of saving. Run
 # it from the package's folder. It takes over an hour, or you can name just some of the versions.
 set -eu
 . test/lib/upgrading.sh
 
-# A new version goes at the end of this list, once it has landed.
-for version in ${*:-f1154b8 7e2b617 c346a73 03cf883 1ec21d4 7a9653d 95bb6fe f3ce605}; do
+for version in ${*:-$versions}; do
   expect_upgrade $version json as_is "$in_json"
   expect_upgrade $version json changed "$changed_in_json"
   expect_upgrade $version store changed "$changed_in_bytes"

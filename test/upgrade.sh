@@ -1,9 +1,9 @@
 #!/bin/sh
 # Takes this version in a project that recorded its saved types with the first version that had
-# totals, by the step that README.md gives. `stet accept` wrote that record, for the same program.
+# totals, by the step that UPGRADING.md gives. `stet accept` wrote that record, for the same program.
 set -eu
-. test/lib/user_project.sh
-words=$(words_for 1ec21d4 "A total that was recorded at 1ec21d4")
+. test/lib/upgrading.sh
+words=$(words_for 1ec21d4 "$first_total")
 
 enter_new_project "$package/test/programs/sums/resume.stet.in"
 cp -r "$package/test/programs/first_record" saved

@@ -1,5 +1,5 @@
 #!/bin/sh
-# Takes this version, by README.md's steps, in projects that saved numbers with earlier ones.
+# Takes this version, by UPGRADING.md's steps, in projects that saved numbers with earlier ones.
 # slow/every_upgrade.sh tries the other versions and formats.
 set -eu
 . test/lib/upgrading.sh

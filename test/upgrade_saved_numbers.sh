@@ -1,5 +1,5 @@
 #!/bin/sh
-# Takes this version, by README.md's steps, from the first one that had SavedNumber. A DoubleDouble
+# Takes this version, by UPGRADING.md's steps, from the first one that had SavedNumber. A DoubleDouble
 # in bytes takes minutes, so that's left to slow/every_upgrade.sh.
 set -eu
 . test/lib/upgrading.sh

@@ -1,5 +1,5 @@
 #!/bin/sh
-# Takes this version, by README.md's steps, in a project that saved a large number as CSV and then
+# Takes this version, by UPGRADING.md's steps, in a project that saved a large number as CSV and then
 # changes its field to a SavedNumber.
 set -eu
 . test/lib/upgrading.sh

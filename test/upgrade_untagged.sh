@@ -1,5 +1,5 @@
 #!/bin/sh
-# Takes this version, by README.md's steps, in a project that has to change to SavedNumber.
+# Takes this version, by UPGRADING.md's steps, in a project that has to change to SavedNumber.
 set -eu
 . test/lib/upgrading.sh
 

@@ -1,11 +1,37 @@
-# Helpers for the scripts that take this version in a project that began with an earlier one. The
-# earlier versions come from git's history.
+# Helpers for the scripts that take this version in a project that began with an earlier one, by the
+# steps in UPGRADING.md.
 . test/lib/user_project.sh
 
-if ! git cat-file -e c346a73 2>/dev/null; then
-  echo "this copy has no history to take the earlier versions from" >"${SKIP_FILE:-/dev/stderr}"
-  exit 0
-fi
+# The earlier versions, oldest first. A new one goes at the end, once it has landed.
+versions='f1154b8 7e2b617 c346a73 03cf883 1ec21d4 7a9653d 95bb6fe f3ce605'
+
+# Prints the cell of UPGRADING.md's table that's in the row $2, and in the column for version $1.
+# That column's heading is "From" and the version, or "From before" and a later one.
+cell_for() {
+  awk -F' *[|] *' -v version="$1" -v later="${versions#*"$1"}" -v row="$2" '
+    $2 == "What your type holds" {
+      for (i = NF - 1; i > 2; i--) {
+        named = $i
+        if (sub(/^From before /, "", named) ? index(later, named) : named == "From " version) column = i
+      }
+    }
+    $2 == row && column { cell = $column }
+    END { if (cell == "") exit 1; print cell }
+  ' "$package/UPGRADING.md" || { echo "UPGRADING.md has no words from $1 for: $2" >&2; return 1; }
+}
+
+# Prints the words for `stet accept` from version $1, with each word once. The other arguments are
+# the table's rows.
+words_for() (
+  version=$1 words=
+  shift
+  for row; do
+    cell=$(cell_for "$version" "$row") || exit
+    words="$words $(echo "$cell" | cut -d'`' -f2)"
+  done
+
+  printf '%s\n' $words | awk '!seen[$0]++' | paste -sd' '
+)
 
 # Changes the program's fields to SavedNumber. A line that begins with "// now: " takes the place of
 # the one above it, as a user's edit would.
@@ -13,12 +39,19 @@ take_step_2() {
   sed -i 'N; s|.*\n\( *\)// now: |\1|; P; D' src/main.stet
 }
 
-# Tries README.md's steps from version $1, in a project that has run and recorded the program $2 in
-# test/programs/upgrades/. The other arguments are its rows in README.md's table, after $3, which is
+# Tries the steps from version $1, in a project that has run and recorded the program $2 in
+# test/programs/upgrades/. The other arguments are its rows in the table, after $3, which is
 #   as_is    to leave the program as it is,
 #   changed  to take step 2 along with this version, or
 #   already  to have taken step 2 with the earlier one.
+#
+# The earlier version comes from git's history, so that its own code writes the files and the record.
 expect_upgrade() (
+  if ! git cat-file -e "${versions%% *}" 2>/dev/null; then
+    echo "this copy has no history to take the earlier versions from" >"${SKIP_FILE:-/dev/stderr}"
+    exit 0
+  fi
+
   version=$1 program=$2 fields=$3
   shift 3
   if [ "$program" = store ]; then kind=server; else kind=tool; fi
@@ -36,6 +69,7 @@ expect_upgrade() (
     { echo "FAILED: $program ($fields) from $version"; exit 1; }
 )
 
+# The table's rows, by their words.
 in_bytes='A `DoubleDouble` in bytes or a store'
 in_json='A `DoubleDouble` in JSON'
 in_rows='A `DoubleDouble` in CSV or an SQL row'

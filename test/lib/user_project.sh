@@ -45,16 +45,3 @@ expect_each_to_ship() {
 
   return $status
 }
-
-# Prints the words for `stet accept` that README.md's table gives from version $1, with each word
-# once. The other arguments are the rows.
-words_for() {
-  if [ "$1" = f3ce605 ]; then column=4; else column=3; fi
-  shift
-  for row; do
-    grep -qF "| $row |" "$package/README.md" || { echo "README.md has no row for: $row" >&2; return 1; }
-  done
-
-  for row; do grep -F "| $row |" "$package/README.md" | cut -d'|' -f$column | cut -d'`' -f2; done |
-    tr ' ' '\n' | awk '!seen[$0]++' | paste -sd' '
-}
