@@ -34,12 +34,12 @@ for version in ${*:-$versions}; do
 
   case $version in
     f1154b8 | 7e2b617 | c346a73 | 03cf883) ;;
-    1ec21d4) expect_upgrade $version number_and_total as_is "$in_bytes" "$in_json" "$first_total" ;;
-    f3ce605) expect_upgrade $version star_and_total as_is "$already_in_csv" "$in_bytes" "$in_json" ;;
-    *) expect_upgrade $version number_and_total as_is "$in_bytes" "$in_json" ;;
+    1ec21d4) expect_upgrade $version record+total as_is "$in_bytes" "$in_json" "$first_total" ;;
+    f3ce605) expect_upgrade $version record+total+sun as_is "Star: $already_in_csv" "$in_bytes" "$in_json" ;;
+    *) expect_upgrade $version record+total as_is "$in_bytes" "$in_json" ;;
   esac
 
-  expect_upgrade $version number as_is "$in_bytes" "$in_json"
+  expect_upgrade $version record as_is "$in_bytes" "$in_json"
   expect_upgrade $version store as_is "$in_bytes"
   expect_upgrade $version sql as_is "$in_rows"
 done

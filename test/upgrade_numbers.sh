@@ -4,6 +4,6 @@
 set -eu
 . test/lib/upgrading.sh
 
-expect_upgrade c346a73 number as_is "$in_bytes" "$in_json"
-expect_upgrade 95bb6fe number as_is "$in_bytes" "$in_json"
-expect_upgrade 1ec21d4 number_and_total as_is "$in_bytes" "$in_json" "$first_total"
+expect_upgrade c346a73 record as_is "$in_bytes" "$in_json"
+expect_upgrade 95bb6fe record as_is "$in_bytes" "$in_json"
+expect_upgrade 1ec21d4 record+total as_is "$in_bytes" "$in_json" "$first_total"

@@ -21,17 +21,27 @@ cell_for() {
 }
 
 # Prints the words for `stet accept` from version $1, with each word once. The other arguments are
-# the table's rows.
+# the table's rows. A row is for the type `State`, unless it begins with another, as in "Star: ".
 words_for() (
   version=$1 words=
   shift
   for row; do
-    cell=$(cell_for "$version" "$row") || exit
-    words="$words $(echo "$cell" | cut -d'`' -f2)"
+    case $row in *': '*) type=${row%%: *} ;; *) type=State ;; esac
+    cell=$(cell_for "$version" "${row#*: }") || exit
+    words="$words $(echo "$cell" | cut -d'`' -f2 | sed "s/State/$type/")"
   done
 
   printf '%s\n' $words | awk '!seen[$0]++' | paste -sd' '
 )
+
+# Prints the program $1 in test/programs/upgrades/. A line that ends in a tag, such as "// +total", is
+# left out unless the name asks for it, as record+total does.
+program_named() {
+  awk -v name="$1" '
+    !match($0, /  \/\/ [+][a-z]+$/) { print; next }
+    index(name, substr($0, RSTART + 5)) { print substr($0, 1, RSTART - 1) }
+  ' "$package/test/programs/upgrades/${1%%+*}.stet.in"
+}
 
 # Changes the program's fields to SavedNumber. A line that begins with "// now: " takes the place of
 # the one above it, as a user's edit would.
@@ -39,8 +49,8 @@ take_step_2() {
   sed -i 'N; s|.*\n\( *\)// now: |\1|; P; D' src/main.stet
 }
 
-# Tries the steps from version $1, in a project that has run and recorded the program $2 in
-# test/programs/upgrades/. The other arguments are its rows in the table, after $3, which is
+# Tries the steps from version $1, in a project that has run and recorded the program named $2.
+# The other arguments are its rows in the table, after $3, which is
 #   as_is    to leave the program as it is,
 #   changed  to take step 2 along with this version, or
 #   already  to have taken step 2 with the earlier one.
@@ -57,9 +67,10 @@ expect_upgrade() (
   if [ "$program" = store ]; then kind=server; else kind=tool; fi
   old=$(mktemp -d -p "$scratch")
   git archive "$version" | tar -x -C "$old"
+  program_named "$program" >"$scratch/main.stet"
 
   words=$(words_for "$version" "$@") &&
-    enter_new_project "$package/test/programs/upgrades/$program.stet.in" $kind "$old" &&
+    enter_new_project "$scratch/main.stet" $kind "$old" &&
     { [ $kind = server ] || sed -i 's/^limits .*/&\n  may edit data/' package.stet; } &&
     { [ "$fields" != already ] || take_step_2; } &&
     quietly stet accept && quietly stet run && [ -d data ] &&
