@@ -233,7 +233,7 @@ No error bound is proved. They're all under "Only tested" below.
 - A wrapped angle points the same way as the one given, to within its bound, and is at the right end of the range. The negative of an angle gives the negative of its answer. The tests include the numbers nearest to multiples of π, small and large. A search for the worst error has seen 15% of the bound.
 - Comparing, `from_sum`, `ldexp`, rounding to a whole number, and `to_int` or `to_u64` of a number that didn't come from an integer are exact.
 - A sum, a mean, a dot product or a total gives what `parse` reads from the exact answer, including overflow, underflow, ties and terms that cancel to 0. The tests write out that answer's digits and read them. A norm's bound and its special cases are only tested too, and so is which saved totals are refused.
-- A project of its own can build and release each example here, and a program that uses every operation, and can take a newer version by the steps in UPGRADING.md. `stet test --scripts` tries those, with four earlier versions from git's history. slow/every_upgrade.sh tries each earlier version with each way of saving, including the steps that take minutes, and slow/each_operation_alone.sh tries each operation by itself.
+- A project of its own can build and release each example here, and a program that uses every operation, and can take a newer version by the steps in UPGRADING.md. `stet test --scripts` tries those, with five earlier versions from git's history. slow/every_upgrade.sh tries each earlier version with each way of saving, including the steps that take minutes, and slow/each_operation_alone.sh tries each operation by itself.
 - Printed digits are correctly rounded, and a number that's printed or saved reads back as the same number, including the sign of a zero.
 - A `SavedNumber` writes the same JSON, bytes and CSV as a `DoubleDouble`, and each reads what the other wrote. In CSV the two take the same cells, and give the same numbers. That's tried on drawn cells, with each decimal mark and each setting that changes a cell.
 - Each reader takes or refuses NaN and the infinities as the table above says. JSON, CSV and options are compared with a float's in every mix of capitals, and test/server.sh tries a server.

@@ -5,6 +5,13 @@ set -eu
 . test/lib/upgrading.sh
 
 for version in ${*:-$versions}; do
+  if [ $version = e1cd7a6 ]; then
+    for program in json csv store sql; do expect_upgrade $version $program as_is; done
+    for program in json csv store sql star untagged; do expect_upgrade $version $program already; done
+    expect_upgrade $version record+total+sun as_is
+    continue
+  fi
+
   expect_upgrade $version json as_is "$in_json"
   expect_upgrade $version json changed "$changed_in_json"
   expect_upgrade $version store changed "$changed_in_bytes"

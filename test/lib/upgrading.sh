@@ -3,7 +3,7 @@
 . test/lib/user_project.sh
 
 # The earlier versions, oldest first. A new one goes at the end, once it has landed.
-versions='f1154b8 7e2b617 c346a73 03cf883 1ec21d4 7a9653d 95bb6fe f3ce605'
+versions='f1154b8 7e2b617 c346a73 03cf883 1ec21d4 7a9653d 95bb6fe f3ce605 e1cd7a6'
 
 # Prints the cell of UPGRADING.md's table that's in the row $2, and in the column for version $1.
 # That column's heading is "From" and the version, or "From before" and a later one.
@@ -54,6 +54,7 @@ take_step_2() {
 #   as_is    to leave the program as it is,
 #   changed  to take step 2 along with this version, or
 #   already  to have taken step 2 with the earlier one.
+# With no rows, this version has to be taken without a `stet accept`.
 #
 # The earlier version comes from git's history, so that its own code writes the files and the record.
 expect_upgrade() (
@@ -76,7 +77,8 @@ expect_upgrade() (
     quietly stet accept && quietly stet run && [ -d data ] &&
     quietly stet add "$package" local/doubledouble &&
     { [ "$fields" != changed ] || take_step_2; } &&
-    quietly stet accept $words && expect_build_and_release ||
+    { [ $# = 0 ] || quietly stet accept $words; } &&
+    expect_build_and_release ||
     { echo "FAILED: $program ($fields) from $version"; exit 1; }
 )
 
