@@ -14,8 +14,7 @@ pub module
 must not panic
 must terminate
 
-part src/arithmetic, src/integers, src/reading, src/printing
-part src/csv_cells, src/json_values, src/saved_numbers
+part src/arithmetic, src/integers, src/reading, src/printing, src/saving
 part src/roots, src/exponentials, src/logarithms, src/trigonometry
 part src/inverse_trigonometry, src/totals, src/lists, src/tallies
 part proofs/orders, proofs/slopes

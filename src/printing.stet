@@ -1,42 +1,10 @@
 // Writing decimal text. Digits are worked out from the number's exact value, and rounded once.
+// "{x}" gets its digits from here too, but is declared in saving.stet.
 
 part of doubledouble
 
 // Every float is a multiple of 2^-1074, so it has only zeros past this decimal place.
 const last_place_with_digits = 1074
-
-// "{x}" has as many digits as it takes for `parse` to give x back, in the style of an F64. That's
-// usually 31 to 34, but a number that's exactly a float, or has a very small correction, can take
-// hundreds. For a fixed number of digits, use `to_scientific` or `to_fixed`.
-//
-// JSON and other formats hold the same text. So a negative zero is written as -0, though an F64
-// prints it as 0.
-pub DoubleDouble is Shown, FromText {
-  is_number = true
-  misfit = "must be a decimal number"
-
-  fn text(self) -> Text {
-    if not @is_finite() { return "{@high}" }
-    if @high == 0.0 {
-      return if @has_minus_sign() { "-0" } else { "0" }
-    }
-
-    (digits, exponent) = digits_that_read_back(self)
-    @sign_text() + in_float_style(digits, exponent)
-  }
-
-  // Options, queries, forms, headers and paths are read by this. They refuse NaN and the infinities
-  // for a float, so it does too.
-  fn read(text: Str) -> DoubleDouble? {
-    DoubleDouble.parse(text) catch _ { return none }
-  }
-
-  // Reads back all that `text` writes, including "NaN", "Infinity" and "-Infinity".
-  fn read_saved(text: Str) -> DoubleDouble? {
-    if text.to_inf_or_nan() is some(x) { return DoubleDouble.from_float(x) }
-    DoubleDouble.read(text)
-  }
-}
 
 // Writes `places` digits after the point, as in "-12.50". As in F64.to_fixed, the last digit is
 // rounded to the nearest, a tie goes away from zero, and a tiny negative number gives "-0.00".

@@ -23,5 +23,5 @@ echo '`local/doubledouble` has 1 call of `panic`. Its claims may rule those out.
 mkdir copy
 cp -r "$package"/*.stet "$package/src" "$package/proofs" copy
 sed 's/input\.own(from_json)/DoubleDouble.read(try input.digits())/; s/^fn from_json/pub &/' \
-  "$package/src/json_values.stet" >copy/src/json_values.stet
+  "$package/src/saving.stet" >copy/src/saving.stet
 (warnings "$scratch/copy") | diff /dev/null -
