@@ -16,7 +16,8 @@ must terminate
 
 part src/arithmetic, src/integers, src/reading, src/printing, src/saving
 part src/roots, src/exponentials, src/logarithms, src/trigonometry
-part src/inverse_trigonometry, src/totals, src/lists, src/tallies
+part src/inverse_trigonometry, src/odd_series
+part src/totals, src/lists, src/tallies
 part proofs/orders, proofs/slopes
 
 import big { Integer, power }
@@ -82,6 +83,13 @@ pub fn DoubleDouble.ldexp(self, n: Int) -> DoubleDouble { from_scaled_pair(@pair
 inline fn DoubleDouble.has_minus_sign(self) -> Bool { F64(1).copysign(@high) < 0.0 }
 
 inline fn DoubleDouble.pair(self) -> Pair { Pair { high: @high, low: @low } }
+
+// Returns high + low as an exact fraction.
+fn exact_value(x: DoubleDouble) -> Ratio {
+  proved require x.is_finite()
+
+  Ratio.from_float(x.high).add(Ratio.from_float(x.low))
+}
 
 // Takes a normalized pair, or one that has overflowed. Every step ends with a sum that normalizes,
 // but the prover can't follow a rounding that's exact, so that's tested here. A slip would give

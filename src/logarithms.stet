@@ -22,11 +22,6 @@ const step_logarithms: List<Pair> = List.filled_by(
   i => nearest(constants.ln(ln_steps + first_ln_step + i, ln_steps)),
 )
 
-// The series for (atanh(t) - t) / t^3 in powers of t^2, and the size of t^2 that it has enough
-// terms for.
-const odd_series: List<Pair> = [3, 5, 7, 9, 11, 13].map(n => nearest(fraction(1, n)))
-const odd_reach = 1.53e-5
-
 // Up to this size, multiplying out a whole exponent loses about as little as a logarithm would.
 const max_multiplied_exponent = 1024.0
 
@@ -123,9 +118,6 @@ inline fn ln_near_one(offset: Pair) -> Pair {
   step_logarithms[split.step].add(odd_sum(split.t, split.w))
 }
 
-// Stands for a table's entry at `step`, plus odd_sum(t, w).
-data OddSplit { step: Int, t: Pair, w: Pair }
-
 // With c as the nearest entry, ln(1 + offset) is ln(c) + 2 atanh(s / 2), where s is the distance
 // from c divided by the mean of c and 1 + offset.
 inline fn split_ln_offset(offset: Pair) -> OddSplit {
@@ -144,9 +136,4 @@ inline fn split_ln_offset(offset: Pair) -> OddSplit {
   prove if is_scaled { 0.7 <= mean.high <= 1.5 and mean.low.abs() <= 1e-14 }
   prove if is_scaled { is_within(s, 0.0028) }
   OddSplit { step: Int(j) - first_ln_step, t: s, w: s.mul(s).times_power(0.25) }
-}
-
-// Returns t (1 + w/3 + w^2/5 + …), for a w up to `odd_reach` in size.
-inline fn odd_sum(t: Pair, w: Pair) -> Pair {
-  polynomial(w, odd_series, 3).mul_add(t.mul(w), t).normalized()
 }

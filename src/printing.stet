@@ -81,12 +81,6 @@ fn place_of_first_digit(x: DoubleDouble) -> Int {
   below + exact_value(x).in_units_of_ten_to(below, :down).magnitude.decimal().size - 1
 }
 
-fn exact_value(x: DoubleDouble) -> Ratio {
-  proved require x.is_finite()
-
-  Ratio.from_float(x.high).add(Ratio.from_float(x.low))
-}
-
 fn DoubleDouble.sign_text(self) -> Str {
   if @high < 0.0 { "-" } else { "" }
 }
