@@ -25,7 +25,7 @@ import bytes { Bytes }
 import csv
 import format { Reader, Writer }
 import json { Json }
-import ./src/constants { inverse_factorial, nearest, pieces }
+import ./src/constants { inverse_factorial, pieces }
 import ./src/fixed_point { FixedPoint, steps, unit_exponent }
 import ./src/pair { Pair, fast_two_sum, is_within, polynomial, two_product, two_sum }
 import ./src/ratio { Exponent, Positive, Ratio, fraction }

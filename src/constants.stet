@@ -1,7 +1,6 @@
 // Works out constants to far more digits than a pair holds. The tables are made from these while
 // the package is built, so none of their digits is typed in.
 import big { Integer }
-import ./pair { Pair }
 import ./ratio { Positive, Ratio, fraction }
 
 // Each term of a series is cut off after this many binary places.
@@ -16,13 +15,11 @@ type Top = Int where -1000 <= it <= 1000
 type Bottom = Int where 1 <= it <= 1000
 type Squares = Int where 1 <= it <= 2_000_000
 
-pub fn nearest(value: Ratio) -> Pair { value.nearest_pair() }
-
 // Returns floats whose sum is nearly the value. Each is the nearest to what those before it leave.
 pub fn pieces(value: Ratio) -> [F64; 4] {
   var floats = [0.0; 4], rest = value
   for edit piece in floats {
-    piece = nearest(rest).high
+    piece = rest.nearest_pair().high
     if piece.is_finite() { rest = rest.add(Ratio.from_float(-piece)) }
   }
 

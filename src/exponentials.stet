@@ -4,10 +4,10 @@
 part of doubledouble
 
 // The base of natural logarithms. Relative error at most 1e-32.
-pub const e: DoubleDouble = from_pair(nearest(constants.e()))
+pub const e: DoubleDouble = from_pair(constants.e().nearest_pair())
 
 // The natural logarithm of 2. Relative error at most 1e-32.
-pub const ln_2: DoubleDouble = from_pair(nearest(constants.ln(2, 1)))
+pub const ln_2: DoubleDouble = from_pair(constants.ln(2, 1).nearest_pair())
 
 const steps_per_doubling = 256
 const exp_step: [F64; 4] = pieces(constants.ln(2, 1).mul(fraction(1, steps_per_doubling)))
@@ -24,11 +24,13 @@ data StepPower { power: Pair, minus_one: Pair }
 // 2^(j / 256), for j from -128 to 127.
 const step_powers: List<StepPower> = List.filled_by(steps_per_doubling, i => {
   power = constants.exp2(i - steps_per_doubling / 2, steps_per_doubling)
-  StepPower { power: nearest(power), minus_one: nearest(power.add(fraction(-1, 1))) }
+  StepPower { power: power.nearest_pair(), minus_one: power.add(fraction(-1, 1)).nearest_pair() }
 })
 
 // The series for (e^r - 1 - r) / r^2, and the size of r that it has enough terms for.
-const exp_series: List<Pair> = [2, 3, 4, 5, 6, 7, 8, 9, 10].map(n => nearest(inverse_factorial(n)))
+const exp_series: List<Pair> =
+  [2, 3, 4, 5, 6, 7, 8, 9, 10].map(n => inverse_factorial(n).nearest_pair())
+
 const exp_reach = 0.001354
 
 // Returns e^x. Relative error at most 1e-31. It overflows above 709.78, and is zero below -745.14.

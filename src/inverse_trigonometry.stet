@@ -6,7 +6,7 @@ part of doubledouble
 const slope_steps = 128
 
 const step_angles: List<Pair> =
-  List.filled_by(slope_steps + 1, j => nearest(constants.atan(j, slope_steps)))
+  List.filled_by(slope_steps + 1, j => constants.atan(j, slope_steps).nearest_pair())
 
 // Called as y.atan2(x), it returns the angle of the point (x, y), from -π to π. Relative error at
 // most 3e-31.

@@ -4,10 +4,10 @@
 part of doubledouble
 
 // The natural logarithm of 10. Relative error at most 1e-32.
-pub const ln_10: DoubleDouble = from_pair(nearest(constants.ln(10, 1)))
+pub const ln_10: DoubleDouble = from_pair(constants.ln(10, 1).nearest_pair())
 
-const log2_e: Pair = nearest(constants.ln(2, 1).reciprocal())
-const log10_e: Pair = nearest(constants.ln(10, 1).reciprocal())
+const log2_e: Pair = constants.ln(2, 1).reciprocal().nearest_pair()
+const log10_e: Pair = constants.ln(10, 1).reciprocal().nearest_pair()
 
 // The table covers 1 + j / 256 for these j, which is from about √½ to √2. Having 1 in the middle
 // keeps a small logarithm from being the difference of two large ones.
@@ -19,7 +19,7 @@ const most_ln_offset = F64(last_ln_step) / ln_steps
 
 const step_logarithms: List<Pair> = List.filled_by(
   last_ln_step - first_ln_step + 1,
-  i => nearest(constants.ln(ln_steps + first_ln_step + i, ln_steps)),
+  i => constants.ln(ln_steps + first_ln_step + i, ln_steps).nearest_pair(),
 )
 
 // Up to this size, multiplying out a whole exponent loses about as little as a logarithm would.

@@ -5,7 +5,7 @@ part of doubledouble
 
 // The series for (atanh(t) - t) / t^3 in powers of t^2, and the size of t^2 that it has enough
 // terms for.
-const odd_series: List<Pair> = [3, 5, 7, 9, 11, 13].map(n => nearest(fraction(1, n)))
+const odd_series: List<Pair> = [3, 5, 7, 9, 11, 13].map(n => fraction(1, n).nearest_pair())
 const odd_reach = 1.53e-5
 
 // Stands for a table's entry at `step`, plus odd_sum(t, w).

@@ -4,7 +4,7 @@
 part of doubledouble
 
 // Relative error at most 1e-32, for all three.
-pub const half_pi: DoubleDouble = from_pair(nearest(quarter_turn))
+pub const half_pi: DoubleDouble = from_pair(quarter_turn.nearest_pair())
 pub const pi: DoubleDouble = half_pi.ldexp(1)
 pub const tau: DoubleDouble = half_pi.ldexp(2)
 
@@ -40,13 +40,13 @@ const last_angle_step = 160
 // The sine and cosine of each step.
 const step_waves: List<[Pair; 2]> = List.filled_by(2 * last_angle_step + 1, i => {
   j = i - last_angle_step
-  [nearest(constants.sin(j, angle_steps)), nearest(constants.cos(j, angle_steps))]
+  [constants.sin(j, angle_steps).nearest_pair(), constants.cos(j, angle_steps).nearest_pair()]
 })
 
 // The series for (r - sin(r)) / r^3 and (1 - cos(r)) / r^2, in powers of -r^2, and the size of r
 // that they have enough terms for.
-const sin_series: List<Pair> = [3, 5, 7, 9, 11].map(n => nearest(inverse_factorial(n)))
-const cos_series: List<Pair> = [2, 4, 6, 8, 10].map(n => nearest(inverse_factorial(n)))
+const sin_series: List<Pair> = [3, 5, 7, 9, 11].map(n => inverse_factorial(n).nearest_pair())
+const cos_series: List<Pair> = [2, 4, 6, 8, 10].map(n => inverse_factorial(n).nearest_pair())
 const wave_reach = 0.003907
 
 // Whether high + low is over 1e15 in size, said without the code's order or its constant.
@@ -216,7 +216,7 @@ inline fn waves_near_zero(r: Pair) -> (Pair, Pair) {
 fn exactly_without(angle: DoubleDouble, count: F64) -> Pair {
   proved require angle.is_finite(), count.is_finite()
 
-  nearest(exact_value(angle).add(quarter_turn.mul(Ratio.from_float(-count))))
+  exact_value(angle).add(quarter_turn.mul(Ratio.from_float(-count))).nearest_pair()
 }
 
 // Returns the sine after some more quarter turns, by sin(a + r) = sin(a) cos(r) + cos(a) sin(r).
