@@ -26,7 +26,7 @@ import csv
 import format { Reader, Writer }
 import json { Json }
 import ./src/constants { inverse_factorial, pieces }
-import ./src/fixed_point { FixedPoint, steps, unit_exponent }
+import ./src/fixed_point { FixedPoint, smallest_floats, unit_exponent }
 import ./src/pair { Pair, fast_two_sum, is_within, polynomial, two_product, two_sum }
 import ./src/ratio { Exponent, Positive, Ratio, fraction }
 import ./src/whole_floats { two_to_53, two_to_64 }

@@ -30,7 +30,7 @@ spec fn limbs_below(limbs: [i128], end: Int) -> Int {
 }
 
 // A finite float's value as a multiple of the smallest one, as IEEE 754 defines it from the bits.
-pub spec fn steps(x: F64) -> Int {
+pub spec fn smallest_floats(x: F64) -> Int {
   opaque
   (exponent, fraction) = (Int(x.bits()) / (1 << 52) % 2048, Int(x.bits()) % (1 << 52))
   size = if exponent == 0 { fraction } else { ((1 << 52) + fraction) * power(2, exponent - 1) }
@@ -38,8 +38,8 @@ pub spec fn steps(x: F64) -> Int {
 }
 
 // So a correction of zero, of either sign, can be skipped.
-pub proof fn zero_has_no_steps(x: F64) {
-  claim if x == 0.0 { steps(x) == 0 }
+pub proof fn zero_has_no_smallest_floats(x: F64) {
+  claim if x == 0.0 { smallest_floats(x) == 0 }
 }
 
 // Whether each limb is no larger than adding that many words could have made it. A float adds one
@@ -51,9 +51,12 @@ pub spec fn FixedPoint.holds_at_most(self, words: Int) -> Bool {
 }
 
 // Whether each limb differs from an earlier one by no more than that many words.
+//
+// This repeats the bound in `holds_at_most`. Users have recorded that as part of a saved total, so
+// rewording it to share a helper would make them run `stet accept`.
 pub spec fn FixedPoint.is_near(self, earlier: FixedPoint, words: Int) -> Bool {
   every i in 0..limb_count {
-    -(words << 64) <= @limbs[i] - earlier.limbs[i] <= words << 64
+    -words * (1 << 64) <= @limbs[i] - earlier.limbs[i] <= words * (1 << 64)
   }
 }
 
@@ -70,7 +73,7 @@ pub fn FixedPoint.new() -> FixedPoint {
 pub fn FixedPoint.add_float(edit self, x: F64) {
   proved require @holds_at_most(most_words - 1)
 
-  claim @units() == (old self).units() + steps(x) * power(2, 1074)
+  claim @units() == (old self).units() + smallest_floats(x) * power(2, 1074)
   claim @is_near(old self, 1)
 
   proof float_in_place(x)
@@ -81,7 +84,7 @@ pub fn FixedPoint.add_float(edit self, x: F64) {
 pub fn FixedPoint.add_product(edit self, a: F64, b: F64) {
   proved require @holds_at_most(most_words - 2)
 
-  claim @units() == (old self).units() + steps(a) * steps(b)
+  claim @units() == (old self).units() + smallest_floats(a) * smallest_floats(b)
   claim @is_near(old self, 2)
 
   (low, high) = halves(i128(mantissa(a)) * mantissa(b))

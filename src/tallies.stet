@@ -41,12 +41,14 @@ spec fn is_just(x: DoubleDouble, float: F64) -> Bool {
   identical(x, DoubleDouble.from_float(float))
 }
 
-spec fn term_tally(x: DoubleDouble) -> Tally { one_term(x.high, finite_steps(x) * power(2, 1074)) }
+spec fn term_tally(x: DoubleDouble) -> Tally {
+  one_term(x.high, finite_smallest_floats(x) * power(2, 1074))
+}
 
 spec fn product_tally(x: DoubleDouble, y: DoubleDouble) -> Tally {
   is_special = not x.is_finite() or not y.is_finite() or x.high == 0.0 or y.high == 0.0
   if is_special { return one_term(x.high * y.high, 0) }
-  one_term(1.0, finite_steps(x) * finite_steps(y))
+  one_term(1.0, finite_smallest_floats(x) * finite_smallest_floats(y))
 }
 
 // A term that's a zero, an infinity or NaN just if `like` is.
@@ -61,8 +63,8 @@ spec fn one_term(like: F64, units: Int) -> Tally {
 }
 
 // A number as a multiple of the smallest float, or 0 if it isn't finite.
-spec fn finite_steps(x: DoubleDouble) -> Int {
-  if x.is_finite() { steps(x.high) + steps(x.low) } else { 0 }
+spec fn finite_smallest_floats(x: DoubleDouble) -> Int {
+  if x.is_finite() { smallest_floats(x.high) + smallest_floats(x.low) } else { 0 }
 }
 
 spec fn tally_of_all(terms: [Tally]) -> Tally {

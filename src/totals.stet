@@ -40,8 +40,8 @@ pub fn Total.add<T: Term>(edit self, term: T) {
   claim @holds((old self).tally().plus(term_tally(term.widened())))
 
   x = term.widened()
-  proof fixed_point.zero_has_no_steps(x.low)
-  proof fixed_point.zero_has_no_steps(x.high)
+  proof fixed_point.zero_has_no_smallest_floats(x.low)
+  proof fixed_point.zero_has_no_smallest_floats(x.high)
   if not @count_in(1, kind_of(x.high)) or not x.is_finite() { return }
   @finite_sum.add_float(x.high)
   if x.low != 0.0 { @finite_sum.add_float(x.low) }
@@ -53,8 +53,8 @@ pub fn Total.add_product<A: Term, B: Term>(edit self, a: A, b: B) {
   claim @holds((old self).tally().plus(product_tally(a.widened(), b.widened())))
 
   (x, y) = (a.widened(), b.widened())
-  proof fixed_point.zero_has_no_steps(x.low)
-  proof fixed_point.zero_has_no_steps(y.low)
+  proof fixed_point.zero_has_no_smallest_floats(x.low)
+  proof fixed_point.zero_has_no_smallest_floats(y.low)
   is_ordinary_product = is_ordinary(x.high) and is_ordinary(y.high)
   kind = if is_ordinary_product { Kind.finite } else { kind_of(x.high * y.high) }
   if not @count_in(1, kind) or not is_ordinary_product { return }

@@ -44,10 +44,10 @@ proof fn halves_in_place(low: Int, high: Int, place: Int) {
     == (low + high * (1 << 64)) * power(2, place)
 }
 
-proof fn parts_make_float(x: F64) { claim steps(x) == mantissa(x) * power(2, scale(x)) }
+proof fn parts_make_float(x: F64) { claim smallest_floats(x) == mantissa(x) * power(2, scale(x)) }
 
 proof fn float_in_place(x: F64) {
-  claim mantissa(x) * power(2, scale(x) + 1074) == steps(x) * power(2, 1074)
+  claim mantissa(x) * power(2, scale(x) + 1074) == smallest_floats(x) * power(2, 1074)
 
   parts_make_float(x)
   big.exponents_add(2, scale(x), 1074)
@@ -57,7 +57,8 @@ proof fn product_in_place(a: F64, b: F64, low: Int, high: Int) {
   require low + high * (1 << 64) == mantissa(a) * mantissa(b)
 
   spec place = scale(a) + scale(b)
-  claim low * power(2, place) + high * power(2, place + 64) == steps(a) * steps(b)
+  claim low * power(2, place) + high * power(2, place + 64)
+    == smallest_floats(a) * smallest_floats(b)
 
   // The mantissas multiply, and their scales add.
   parts_make_float(a)
