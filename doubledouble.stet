@@ -18,7 +18,7 @@ part src/arithmetic, src/integers, src/reading, src/printing, src/saving
 part src/roots, src/exponentials, src/logarithms, src/trigonometry
 part src/inverse_trigonometry, src/odd_series
 part src/totals, src/lists, src/tallies
-part proofs/orders, proofs/slopes
+part src/proofs/orders, src/proofs/slopes
 
 import big { Integer, power }
 import bytes { Bytes }

@@ -21,7 +21,7 @@ warnings() {
 echo '`local/doubledouble` has 1 call of `panic`. Its claims may rule those out.' | diff - told.txt
 
 mkdir copy
-cp -r "$package"/*.stet "$package/src" "$package/proofs" copy
+cp -r "$package"/*.stet "$package/src" copy
 sed 's/input\.own(from_json)/DoubleDouble.read(try input.digits())/; s/^fn from_json/pub &/' \
   "$package/src/saving.stet" >copy/src/saving.stet
 (warnings "$scratch/copy") | diff /dev/null -
