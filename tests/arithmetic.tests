@@ -1,18 +1,19 @@
 import doubledouble { DoubleDouble, one, zero }
 import random
+import ./bounds
 import ./real { error, exact, float }
 import ./samples { draw, draw_any, draw_around, infinity, is_like, landmarks, largest, number }
 
 fn expect_accurate(x: DoubleDouble, y: DoubleDouble) {
-  expect error(x.add(y), exact(x).add(exact(y))) <= 4e-32
-  expect error(x.sub(y), exact(x).sub(exact(y))) <= 4e-32
-  expect error(x.mul(y), exact(x).mul(exact(y))) <= 5e-32
-  expect error(x.div(y), exact(x).div(exact(y))) <= 1.5e-31
+  expect error(x.add(y), exact(x).add(exact(y))) <= bounds.add
+  expect error(x.sub(y), exact(x).sub(exact(y))) <= bounds.sub
+  expect error(x.mul(y), exact(x).mul(exact(y))) <= bounds.mul
+  expect error(x.div(y), exact(x).div(exact(y))) <= bounds.div
 
-  expect error(x.add_float(y.high), exact(x).add(float(y.high))) <= 4e-32
-  expect error(x.sub_float(y.high), exact(x).sub(float(y.high))) <= 4e-32
-  expect error(x.mul_float(y.high), exact(x).mul(float(y.high))) <= 5e-32
-  expect error(x.div_float(y.high), exact(x).div(float(y.high))) <= 4e-32
+  expect error(x.add_float(y.high), exact(x).add(float(y.high))) <= bounds.add_float
+  expect error(x.sub_float(y.high), exact(x).sub(float(y.high))) <= bounds.sub_float
+  expect error(x.mul_float(y.high), exact(x).mul(float(y.high))) <= bounds.mul_float
+  expect error(x.div_float(y.high), exact(x).div(float(y.high))) <= bounds.div_float
 }
 
 test "arithmetic keeps its bounds over the whole range" (seed: u64) {
@@ -63,7 +64,7 @@ test "the product of two floats is exact, and dividing undoes it" (seed: u64) {
   product = number(a).mul(number(b))
   expect float(a).mul(float(b)).is_exactly(product)
   expect number(a).mul_float(b) == product
-  expect error(product.div_float(b), float(a)) <= 4e-32
+  expect error(product.div_float(b), float(a)) <= bounds.div_float
 }
 
 test "a small term survives beside a large one" {

@@ -1,12 +1,13 @@
 import doubledouble { DoubleDouble, e, ln_2, one, zero }
 import random
+import ./bounds
 import ./functions { exp, expm1 }
 import ./real { decimal, error, exact }
 import ./samples { draw, draw_around, infinity, is_like, landmarks, largest, number }
 
 fn expect_accurate(x: DoubleDouble) {
-  expect error(x.exp(), exp(exact(x))) <= 1e-31
-  expect error(x.expm1(), expm1(exact(x))) <= 2e-31
+  expect error(x.exp(), exp(exact(x))) <= bounds.exp
+  expect error(x.expm1(), expm1(exact(x))) <= bounds.expm1
 }
 
 test "exponentials keep their bounds over the whole range" (seed: u64) {
@@ -32,10 +33,10 @@ test "exponentials keep their bounds beside overflow and underflow" {
 
 // The digits are from mpmath.
 test "exponentials have their known digits" {
-  expect error(e, decimal("2.718281828459045235360287471352662497757")) <= 1e-32
-  expect error(ln_2, decimal("0.6931471805599453094172321214581765680755")) <= 1e-32
+  expect error(e, decimal("2.718281828459045235360287471352662497757")) <= bounds.constant
+  expect error(ln_2, decimal("0.6931471805599453094172321214581765680755")) <= bounds.constant
   expect error(number(-600.0).exp(), decimal("2.650396553004310816338679447269582701529e-261"))
-    <= 1e-31
+    <= bounds.exp
   expect zero.exp() == one
 }
 

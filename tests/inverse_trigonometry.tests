@@ -1,11 +1,12 @@
 import doubledouble { DoubleDouble, half_pi, one, pi, zero }
 import random
+import ./bounds
 import ./functions { acos, asin, atan, atan2 }
 import ./real { decimal, error, exact }
 import ./samples { draw, draw_any, draw_around, is_like, landmarks, largest, number }
 
 fn expect_angle(y: DoubleDouble, x: DoubleDouble) {
-  expect error(y.atan2(x), atan2(exact(y), exact(x))) <= 3e-31
+  expect error(y.atan2(x), atan2(exact(y), exact(x))) <= bounds.atan2
   expect y.atan2(x).abs() <= pi
 }
 
@@ -13,7 +14,7 @@ test "atan2 keeps its bound in every direction and at every distance" (seed: u64
   var rng = random.new(seed)
   y = draw_any(edit rng)
   expect_angle(y, draw_any(edit rng))
-  expect error(y.atan(), atan(exact(y))) <= 3e-31
+  expect error(y.atan(), atan(exact(y))) <= bounds.atan
 
   x = y.mul(draw(edit rng, -9, 9))
   if x.is_finite() and x != zero { expect_angle(y, x) }
@@ -32,8 +33,8 @@ test "atan2 keeps its bound at the ends of the range" {
 }
 
 fn expect_arcs(x: DoubleDouble) {
-  expect error(x.acos(), acos(exact(x))) <= 4e-31
-  expect error(x.asin(), asin(exact(x))) <= 4e-31
+  expect error(x.acos(), acos(exact(x))) <= bounds.acos
+  expect error(x.asin(), asin(exact(x))) <= bounds.asin
 }
 
 test "asin and acos keep their bounds, even beside 1 and -1" (seed: u64) {
@@ -56,7 +57,7 @@ test "an arctangent has its known digits" {
   expect error(
     number(3.0).atan2(number(-4.0)),
     decimal("2.498091544796508851659834154562180246156"),
-  ) <= 3e-31
+  ) <= bounds.atan2
 }
 
 test "zeros, infinities and NaN come out as they do for floats" {

@@ -1,5 +1,6 @@
 import doubledouble { DoubleDouble, ln_10, ln_2, one, zero }
 import random
+import ./bounds
 import ./functions { exp, ln, log1p }
 import ./real { decimal, error, exact, integer }
 import ./samples { draw, draw_any, draw_around, infinity, is_like, landmarks, largest, number }
@@ -10,9 +11,9 @@ const true_ln_10 = "2.3025850929940456840179914546843642076011014886288"
 
 fn expect_accurate(x: DoubleDouble) {
   truth = ln(exact(x))
-  expect error(x.ln(), truth) <= 2e-31
-  expect error(x.log2(), truth.div(decimal(true_ln_2))) <= 3e-31
-  expect error(x.log10(), truth.div(decimal(true_ln_10))) <= 3e-31
+  expect error(x.ln(), truth) <= bounds.ln
+  expect error(x.log2(), truth.div(decimal(true_ln_2))) <= bounds.log2
+  expect error(x.log10(), truth.div(decimal(true_ln_10))) <= bounds.log10
 }
 
 test "logarithms keep their bounds over the whole range, and beside 1" (seed: u64) {
@@ -29,7 +30,7 @@ test "logarithms keep their bounds at each table entry, and halfway between two"
 
 test "logarithms keep their bounds at the ends of the range" {
   expect_accurate(each(largest, number(5e-324), DoubleDouble.from_sum(1.0, 5e-324)))
-  expect error(largest.log1p(), log1p(exact(largest))) <= 2e-31
+  expect error(largest.log1p(), log1p(exact(largest))) <= bounds.log1p
   expect number(5e-324).log1p() == number(5e-324)
 }
 
@@ -37,14 +38,15 @@ test "log1p keeps its bound for everything above -1" (seed: u64) {
   var rng = random.new(seed)
   near_minus_one = draw(edit rng, -300, -2).abs().sub(one)
   for x in [draw_any(edit rng).abs(), draw(edit rng, -12, -2), near_minus_one] {
-    expect error(x.log1p(), log1p(exact(x))) <= 2e-31
+    expect error(x.log1p(), log1p(exact(x))) <= bounds.log1p
   }
 }
 
 test "logarithms have their known digits" {
-  expect error(ln_10, decimal(true_ln_10)) <= 1e-32
-  expect error(number(2.0).ln(), decimal(true_ln_2)) <= 2e-31
-  expect error(number(1.25).ln(), decimal("0.2231435513142097557662950903098345033746")) <= 2e-31
+  expect error(ln_10, decimal(true_ln_10)) <= bounds.constant
+  expect error(number(2.0).ln(), decimal(true_ln_2)) <= bounds.ln
+  expect error(number(1.25).ln(), decimal("0.2231435513142097557662950903098345033746"))
+    <= bounds.ln
 }
 
 test "a power of the base gives its exponent exactly" {
@@ -63,14 +65,7 @@ test "powers keep their bound, into overflow and underflow" (seed: u64) {
     y = draw(edit rng, -8, 9).div(x.ln())
     if not y.is_finite() { continue }
     exponent = exact(y).mul(ln(exact(x)))
-    is_multiplied = y.floor() == y and y.high.abs() <= 1024.0
-    bound = if is_multiplied {
-      y.high.abs() * 2e-31
-    } else {
-      (1.0 + exponent.to_float().abs()) * 3e-31
-    }
-
-    expect error(x.pow(y), exp(exponent)) <= bound
+    expect error(x.pow(y), exp(exponent)) <= bounds.pow(y, exponent.to_float())
   }
 }
 
@@ -82,7 +77,7 @@ test "a whole exponent past 1024 has the bound of any other" (seed: u64) {
     y = draw(edit rng, length - 1, length - 1).round()
     if y.high.abs() <= 1024.0 { continue }
     exponent = exact(y).mul(ln(exact(x)))
-    expect error(x.pow(y), exp(exponent)) <= (1.0 + exponent.to_float().abs()) * 3e-31
+    expect error(x.pow(y), exp(exponent)) <= bounds.pow(y, exponent.to_float())
   }
 }
 

@@ -1,5 +1,6 @@
 import doubledouble { DoubleDouble, zero }
 import random
+import ./bounds
 import ./exact_sums { draw_terms }
 import ./functions { root }
 import ./real { error, exact, integer }
@@ -15,7 +16,7 @@ fn expect_accurate(norm: DoubleDouble, items: [DoubleDouble]) {
 
   // The reference starts from a float, so it needs a number that's in range.
   half = (squares.exponent + squares.whole.magnitude.bit_length()) / 2
-  expect error(norm, root(squares.scaled(-2 * half), 2).scaled(half)) <= 5e-32
+  expect error(norm, root(squares.scaled(-2 * half), 2).scaled(half)) <= bounds.norm
 }
 
 fn expect_accurate_norms(items: [DoubleDouble]) {

@@ -1,6 +1,7 @@
 import big { Integer }
 import doubledouble { DoubleDouble, one, zero }
 import random
+import ./bounds
 import ./real { decimal, error, exact, float }
 import ./samples { largest, number }
 
@@ -31,7 +32,7 @@ test "each part is the nearest float" (seed: u64) {
 
     x = DoubleDouble.parse(text)
     truth = decimal(text)
-    expect error(x, truth) <= 1e-32
+    expect error(x, truth) <= bounds.parse
     rest = truth.sub(float(x.high))
     for toward in [F64.infinity(), -F64.infinity()] {
       neighbor = float(x.low.nextafter(toward))
@@ -106,7 +107,7 @@ test "whatever a float can read is read accurately" (seed: u64) {
     if text.to_float() == 0.0 {
       expect x == zero
     } else {
-      expect error(x, decimal(text.lower_ascii())) <= 1e-32
+      expect error(x, decimal(text.lower_ascii())) <= bounds.parse
     }
   }
 }

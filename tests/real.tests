@@ -2,6 +2,7 @@
 // with the package.
 import big { Integer }
 import doubledouble { DoubleDouble }
+import ./bounds
 
 // How many bits are kept by the operations that can't be exact.
 pub const precision = 320
@@ -70,7 +71,7 @@ pub fn closest_to(x: Real) -> DoubleDouble {
 pub fn error(answer: DoubleDouble, truth: Real) -> F64 {
   if answer.is_nan() { return F64.infinity() }
   distance = if answer.is_finite() {
-    exact(answer).sub(truth).abs().sub(float(2e-323))
+    exact(answer).sub(truth).abs().sub(float(bounds.underflow))
   } else {
     overflow = float(F64.max_value()).add(integer(1).scaled(970))
     if answer.high > 0.0 { overflow.sub(truth) } else { overflow.add(truth) }

@@ -1,12 +1,13 @@
 import doubledouble { DoubleDouble, one, zero }
 import random
+import ./bounds
 import ./functions { exp, ln, power, root }
 import ./real { decimal, error, exact, integer }
 import ./samples { draw, draw_any, infinity, is_like, landmarks, largest, number }
 
 fn expect_roots(x: DoubleDouble) {
-  expect error(x.sqrt(), root(exact(x), 2)) <= 4e-32
-  expect error(x.cbrt(), root(exact(x), 3)) <= 1e-31
+  expect error(x.sqrt(), root(exact(x), 2)) <= bounds.sqrt
+  expect error(x.cbrt(), root(exact(x), 3)) <= bounds.cbrt
   expect x.neg().cbrt() == x.cbrt().neg() and x.neg().sqrt().is_nan()
 }
 
@@ -17,12 +18,13 @@ test "roots keep their bounds over the whole range" (seed: u64) {
 
 test "roots keep their bounds at the ends of the range" {
   expect_roots(each(number(F64.max_value()), number(5e-324), number(1e-280), number(9e-281)))
-  expect error(largest.sqrt(), root(exact(largest).scaled(-6), 2).scaled(3)) <= 4e-32
-  expect error(largest.cbrt(), root(exact(largest).scaled(-6), 3).scaled(2)) <= 1e-31
+  expect error(largest.sqrt(), root(exact(largest).scaled(-6), 2).scaled(3)) <= bounds.sqrt
+  expect error(largest.cbrt(), root(exact(largest).scaled(-6), 3).scaled(2)) <= bounds.cbrt
 }
 
 test "the root of two has its known digits" {
-  expect error(number(2.0).sqrt(), decimal("1.41421356237309504880168872420969807857")) <= 4e-32
+  expect error(number(2.0).sqrt(), decimal("1.41421356237309504880168872420969807857"))
+    <= bounds.sqrt
 }
 
 test "the root of a whole square or cube is exact" (n: u32) {
@@ -33,8 +35,8 @@ test "the root of a whole square or cube is exact" (n: u32) {
 test "whole powers keep their bound, into overflow and underflow" (seed: u64) {
   var rng = random.new(seed)
   for (x, n) in [(draw(edit rng, -12, 12), rng.below(120)), (draw_any(edit rng), rng.below(4))] {
-    expect error(x.powi(n), power(exact(x), n)) <= F64(n) * 5e-32
-    expect error(x.powi(-n), power(exact(x), -n)) <= F64(n) * 2e-31
+    expect error(x.powi(n), power(exact(x), n)) <= bounds.powi(n)
+    expect error(x.powi(-n), power(exact(x), -n)) <= bounds.powi(-n)
   }
 }
 
@@ -45,8 +47,8 @@ test "whole powers keep their bound for exponents of every length" (seed: u64) {
     n = Int((rng.next() | (1 << 63)) >> (64 - length))
     x = draw(edit rng, -length - 8, -length + 4).add(one)
     exponent = integer(n).mul(ln(exact(x)))
-    expect error(x.powi(n), exp(exponent)) <= F64(n) * 5e-32
-    expect error(x.powi(-n), exp(exponent.neg())) <= F64(n) * 2e-31
+    expect error(x.powi(n), exp(exponent)) <= bounds.powi(n)
+    expect error(x.powi(-n), exp(exponent.neg())) <= bounds.powi(-n)
   }
 }
 

@@ -1,14 +1,15 @@
 import doubledouble { AngleTooLarge, DoubleDouble, half_pi, max_angle, one, pi, tau, zero }
 import random
+import ./bounds
 import ./functions { cos, sin, true_pi }
 import ./real { closest_to, decimal, error, exact, integer }
 import ./samples { draw, draw_around, infinity, is_like, largest, nan, number }
 
 fn expect_accurate(x: DoubleDouble) {
   (sine, cosine) = (sin(exact(x)), cos(exact(x)))
-  expect error(x.sin(), sine) <= 2e-31
-  expect error(x.cos(), cosine) <= 2e-31
-  expect error(x.tan(), sine.div(cosine)) <= 4e-31
+  expect error(x.sin(), sine) <= bounds.sin
+  expect error(x.cos(), cosine) <= bounds.cos
+  expect error(x.tan(), sine.div(cosine)) <= bounds.tan
   expect x.sin_cos() == (x.sin(), x.cos())
   expect x.neg().sin_cos() == (x.sin().neg(), x.cos())
   expect x.sin().abs() <= one and x.cos().abs() <= one
@@ -112,10 +113,10 @@ test "the failure holds the whole angle" {
 
 // The digits are from mpmath.
 test "sines and cosines have their known digits" {
-  expect error(pi, true_pi) <= 1e-32 and tau == pi.add(pi) and pi == half_pi.add(half_pi)
-  expect error(one.cos(), decimal("0.5403023058681397174009366074429766037323")) <= 2e-31
-  expect error(max_angle.sin(), decimal("0.8582727931702358355238863908484066466002")) <= 2e-31
-  expect error(pi.sin(), decimal("-2.994769809718339554641594267875450189973e-33")) <= 2e-31
+  expect error(pi, true_pi) <= bounds.constant and tau == pi.add(pi) and pi == half_pi.add(half_pi)
+  expect error(one.cos(), decimal("0.5403023058681397174009366074429766037323")) <= bounds.cos
+  expect error(max_angle.sin(), decimal("0.8582727931702358355238863908484066466002")) <= bounds.sin
+  expect error(pi.sin(), decimal("-2.994769809718339554641594267875450189973e-33")) <= bounds.sin
 }
 
 test "zeros and NaN come out as they do for floats" {

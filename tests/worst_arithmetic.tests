@@ -1,21 +1,22 @@
 // The bounds for arithmetic leave almost no room, so they're tested where the error is largest.
 import doubledouble { DoubleDouble }
 import random { Rng }
+import ./bounds
 import ./real { error, exact, float }
 import ./functions { root }
 import ./search { Arguments, Worst, draw_hard, worst_case }
 
-// `bound` is the documented one, and `within_reach` is an error that a search should get to.
-table Operation | bound: F64 | within_reach: F64 {
-  add           | 4e-32      | 2.4e-32
-  sub           | 4e-32      | 2.4e-32
-  mul           | 5e-32      | 4.5e-32
-  div           | 1.5e-31    | 9e-32
-  add_float     | 4e-32      | 2.2e-32
-  sub_float     | 4e-32      | 2.2e-32
-  mul_float     | 5e-32      | 2.2e-32
-  div_float     | 4e-32      | 2.9e-32
-  sqrt          | 4e-32      | 3.5e-32
+// `within_reach` is an error that a search should get to.
+table Operation | bound: F64       | within_reach: F64 {
+  add           | bounds.add       | 2.4e-32
+  sub           | bounds.sub       | 2.4e-32
+  mul           | bounds.mul       | 4.5e-32
+  div           | bounds.div       | 9e-32
+  add_float     | bounds.add_float | 2.2e-32
+  sub_float     | bounds.sub_float | 2.2e-32
+  mul_float     | bounds.mul_float | 2.2e-32
+  div_float     | bounds.div_float | 2.9e-32
+  sqrt          | bounds.sqrt      | 3.5e-32
 }
 
 fn Operation.error_at(self, arguments: Arguments) -> F64 {
@@ -59,7 +60,7 @@ fn pair(high: F64, low: F64) -> DoubleDouble { DoubleDouble.from_sum(high, low) 
 test "a product counts the product of the two corrections" {
   x = pair(1.0018494196295804, 1.0673632177191786e-16)
   y = pair(1.003864743606259, 1.1095939997729299e-16)
-  expect Operation.mul.error_at([x, y]) <= 5e-32
+  expect Operation.mul.error_at([x, y]) <= bounds.mul
 }
 
 // This is Muller and Rideau's example, whose error is all but 3 u². No search has come close to it.
@@ -67,6 +68,6 @@ test "the worst sum there is keeps its bound" {
   u = F64.epsilon() / 2.0
   x = pair(1.0, u - u * u)
   y = pair(-0.5 + u / 2.0, -u * u / 2.0 + u * u * u)
-  expect 3.6e-32 <= Operation.add.error_at([x, y]) <= 4e-32
-  expect Operation.sub.error_at([x, y.neg()]) <= 4e-32
+  expect 3.6e-32 <= Operation.add.error_at([x, y]) <= bounds.add
+  expect Operation.sub.error_at([x, y.neg()]) <= bounds.sub
 }

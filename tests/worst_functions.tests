@@ -2,28 +2,28 @@
 // function is weakest.
 import doubledouble { DoubleDouble, half_pi, ln_2, one }
 import random { Rng }
+import ./bounds
 import ./functions { acos, asin, atan, atan2, cos, exp, expm1, ln, log1p, root, sin, wrap_angle }
 import ./real { Real, error, exact, integer }
 import ./search { Arguments, Worst, draw_hard, with_large_correction, worst_case }
 
-// `bound` is the documented one. That of `pow` is for each unit of 1 + |y ln x|.
 table Function | bound: F64 {
-  cbrt         | 1e-31
-  exp          | 1e-31
-  expm1        | 2e-31
-  ln           | 2e-31
-  log1p        | 2e-31
-  log2         | 3e-31
-  log10        | 3e-31
-  pow          | 3e-31
-  sin          | 2e-31
-  cos          | 2e-31
-  tan          | 4e-31
-  wrap_angle   | 2e-31
-  atan         | 3e-31
-  atan2        | 3e-31
-  asin         | 4e-31
-  acos         | 4e-31
+  cbrt         | bounds.cbrt
+  exp          | bounds.exp
+  expm1        | bounds.expm1
+  ln           | bounds.ln
+  log1p        | bounds.log1p
+  log2         | bounds.log2
+  log10        | bounds.log10
+  pow          | bounds.pow_per_unit
+  sin          | bounds.sin
+  cos          | bounds.cos
+  tan          | bounds.tan
+  wrap_angle   | bounds.wrap_angle
+  atan         | bounds.atan
+  atan2        | bounds.atan2
+  asin         | bounds.asin
+  acos         | bounds.acos
 }
 
 const true_ln_2: Real = ln(integer(2))
@@ -53,10 +53,11 @@ fn Function.error_at(self, arguments: Arguments) -> F64 {
   }
 }
 
+// Returns the error for each of the bound's units.
 fn pow_error(x: DoubleDouble, y: DoubleDouble) -> F64 {
   if y.floor() == y { return 0.0 }
   exponent = exact(y).mul(ln(exact(x)))
-  error(x.pow(y), exp(exponent)) / (1.0 + exponent.to_float().abs())
+  error(x.pow(y), exp(exponent)) / bounds.pow_units(exponent.to_float())
 }
 
 fn Function.draw(self, edit rng: Rng) -> Arguments {

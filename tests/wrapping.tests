@@ -1,6 +1,7 @@
 // Wrapping an angle. The angles that it reports are tested with the sine's, in trigonometry.tests.
 import doubledouble { DoubleDouble, max_angle, pi, tau, zero }
 import random
+import ./bounds
 import ./functions { true_pi, wrap_angle }
 import ./real { closest_to, error, exact, integer }
 import ./samples { draw, draw_around, is_same, nan, number }
@@ -17,7 +18,7 @@ fn expect_wrapped(x: DoubleDouble) {
   if is_in_range(x) {
     expect is_unchanged(wrapped, x)
   } else {
-    expect error(wrapped, wrap_angle(exact(x))) <= 2e-31
+    expect error(wrapped, wrap_angle(exact(x))) <= bounds.wrap_angle
   }
 
   expect is_in_range(wrapped)
