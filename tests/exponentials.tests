@@ -1,7 +1,7 @@
 import doubledouble { DoubleDouble, e, ln_2, one, zero }
 import random
 import ./bounds
-import ./functions { exp, expm1 }
+import ./functions { exp, expm1, true_ln_2 }
 import ./real { decimal, error, exact }
 import ./samples { draw, draw_around, infinity, is_like, landmarks, largest, number }
 
@@ -34,7 +34,7 @@ test "exponentials keep their bounds beside overflow and underflow" {
 // The digits are from mpmath.
 test "exponentials have their known digits" {
   expect error(e, decimal("2.718281828459045235360287471352662497757")) <= bounds.constant
-  expect error(ln_2, decimal("0.6931471805599453094172321214581765680755")) <= bounds.constant
+  expect error(ln_2, true_ln_2) <= bounds.constant
   expect error(number(-600.0).exp(), decimal("2.650396553004310816338679447269582701529e-261"))
     <= bounds.exp
   expect zero.exp() == one

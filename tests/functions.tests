@@ -48,6 +48,10 @@ pub fn ln(x: Real) -> Real {
   y
 }
 
+// logarithms.tests checks these against typed digits.
+pub const true_ln_2: Real = ln(integer(2))
+pub const true_ln_10: Real = ln(integer(10))
+
 // Newton's method, on expm1.
 pub fn log1p(x: Real) -> Real {
   if x.to_float().abs() > 0.75 { return ln(x.add(integer(1))) }

@@ -1,19 +1,15 @@
 import doubledouble { DoubleDouble, ln_10, ln_2, one, zero }
 import random
 import ./bounds
-import ./functions { exp, ln, log1p }
+import ./functions { exp, ln, log1p, true_ln_10, true_ln_2 }
 import ./real { decimal, error, exact, integer }
 import ./samples { draw, draw_any, draw_around, infinity, is_like, landmarks, largest, number }
-
-// These digits, and the others here, are from mpmath.
-const true_ln_2 = "0.69314718055994530941723212145817656807550013436025"
-const true_ln_10 = "2.3025850929940456840179914546843642076011014886288"
 
 fn expect_accurate(x: DoubleDouble) {
   truth = ln(exact(x))
   expect error(x.ln(), truth) <= bounds.ln
-  expect error(x.log2(), truth.div(decimal(true_ln_2))) <= bounds.log2
-  expect error(x.log10(), truth.div(decimal(true_ln_10))) <= bounds.log10
+  expect error(x.log2(), truth.div(true_ln_2)) <= bounds.log2
+  expect error(x.log10(), truth.div(true_ln_10)) <= bounds.log10
 }
 
 test "logarithms keep their bounds over the whole range, and beside 1" (seed: u64) {
@@ -42,9 +38,19 @@ test "log1p keeps its bound for everything above -1" (seed: u64) {
   }
 }
 
+// The digits here and below are from mpmath.
+test "the logarithms of 2 and 10 that the tests work out have their known digits" {
+  (worked_out, digits) = each(
+    (true_ln_2, "0.69314718055994530941723212145817656807550013436025"),
+    (true_ln_10, "2.3025850929940456840179914546843642076011014886288"),
+  )
+
+  expect worked_out.sub(decimal(digits)).abs().to_float() < 1e-49
+}
+
 test "logarithms have their known digits" {
-  expect error(ln_10, decimal(true_ln_10)) <= bounds.constant
-  expect error(number(2.0).ln(), decimal(true_ln_2)) <= bounds.ln
+  expect error(ln_10, true_ln_10) <= bounds.constant
+  expect error(number(2.0).ln(), true_ln_2) <= bounds.ln
   expect error(number(1.25).ln(), decimal("0.2231435513142097557662950903098345033746"))
     <= bounds.ln
 }

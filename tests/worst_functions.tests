@@ -4,7 +4,8 @@ import doubledouble { DoubleDouble, half_pi, ln_2, one }
 import random { Rng }
 import ./bounds
 import ./functions { acos, asin, atan, atan2, cos, exp, expm1, ln, log1p, root, sin, wrap_angle }
-import ./real { Real, error, exact, integer }
+import ./functions { true_ln_10, true_ln_2 }
+import ./real { error, exact }
 import ./search { Arguments, Worst, draw_hard, with_large_correction, worst_case }
 
 table Function | bound: F64 {
@@ -25,9 +26,6 @@ table Function | bound: F64 {
   asin         | bounds.asin
   acos         | bounds.acos
 }
-
-const true_ln_2: Real = ln(integer(2))
-const true_ln_10: Real = ln(integer(10))
 
 // Arguments that are out of range count as having no error.
 fn Function.error_at(self, arguments: Arguments) -> F64 {
