@@ -1,7 +1,14 @@
 # doubledouble
-Numbers held as the sum of two floats, for when a simulation needs about 31 decimal digits and can't afford numbers of unlimited size. A `DoubleDouble` is a leading float `high` plus a tiny correction `low`. It takes 16 bytes, and has the range of an F64.
+This package gives a Stet program numbers with about 31 decimal digits, which is twice what a float has. It's for a simulation that needs that precision, but can't afford numbers of unlimited size. It has arithmetic, roots, exponentials, logarithms and trigonometry. It can also add up long lists exactly, and read, print and save its numbers.
 
-Add the package to your project with `stet add DIR local/doubledouble`, where DIR is this folder.
+A number is a `DoubleDouble`, which is the sum of a leading float `high` and a tiny correction `low`. It takes 16 bytes, and has the range of an F64.
+
+## Getting started
+Add the package to your project by running this in the project's folder, where DIR is the folder that this page is in. If you have no project yet, `stet new . tool empty` makes one.
+
+    stet add DIR local/doubledouble
+
+Put this program in src/main.stet, and run it with `stet run`. The comment after each `print` shows what it prints.
 
 ```stet
 import local/doubledouble { DoubleDouble, pi }
@@ -18,9 +25,25 @@ fn main() {
 }
 ```
 
-Use `parse` for a decimal fraction. `from_float(0.1)` and `x.mul_float(0.1)` take the float's exact value, which is a tenth to only 16 digits. Arithmetic is by methods, and comparisons such as `==` and `<` work as they do on floats.
+Use `parse` for a decimal fraction. `from_float(0.1)` and `x.mul_float(0.1)` take the float's exact value, which is a tenth to only 16 digits. You do arithmetic by calling methods, but comparisons such as `==` and `<` work as they do on floats.
 
-demo/main.stet follows a chaotic map in floats and in double-doubles. Build it with `stet build demo/main.stet -o tmp/demo`, and run tmp/demo.
+For a longer example, demo/main.stet follows a chaotic map in floats and in double-doubles. In this package's folder, build it with `stet build demo/main.stet -o tmp/demo`, and run tmp/demo.
+
+## What's proved, and what's only tested
+**No error bound is proved.** The accuracy of each operation is only tested, by comparing it with a slow, plain version on big integers. It's also only tested that `parse` reads the right value, that printed digits are correctly rounded, and that a number that's printed or saved reads back as the same number, including the sign of a zero.
+
+**These rules are proved,** assuming the claims of Stet's `std` and `big`:
+- Every 64-bit integer, signed or unsigned, converts in and back out unchanged. That it has the right value in between, for arithmetic and printing, is only tested.
+- No operation panics or runs forever. The exception is a count of digits: `to_fixed` panics below 0, `to_scientific` panics below 1, and a huge count can run out of memory. So check a count that comes from your user.
+- `sin`, `cos`, `sin_cos`, `tan` and `wrap_angle` report an angle as too large exactly when its size is over 1e15.
+- `add`, `sub`, `mul`, `div` and their `_float` forms never turn an infinity or NaN into a finite number, except by dividing by an infinity. Dividing by zero never gives a finite number, and the square root of a negative number is NaN.
+- A sum, a mean, a dot product or a running total gives the very same answer for the same terms, whatever their order and however they're shared among totals. That the answer is correctly rounded is only tested.
+
+**Two rules are checked on every call.** An answer that broke one would become NaN, with no panic. It's proved that none gets past its check, but only tested that the checks never fail.
+- The correction never exceeds half a unit in the leading float's last place.
+- A wrapped angle is from `-pi` to `pi`, so wrapping it again changes nothing.
+
+[More about the proofs and tests](#more-about-the-proofs-and-tests), at the end of this page, has the rest.
 
 ## Operations and their errors
 Each bound is on the relative error, against the exact answer for the arguments as they're held. It applies over the whole range shown, as long as the answer doesn't overflow. Answers smaller than about 1e-290 gradually lose their correction to underflow, so every bound allows a further absolute error of 2e-323.
@@ -199,19 +222,15 @@ Your own code can say `must only panic explicitly`. It can't say `must not panic
 ## Taking a newer version
 [UPGRADING.md](UPGRADING.md) has the steps from each earlier version. Read it before you add the package again, since a program that saves numbers may need a `stet accept`, and that can take ten minutes or more. Coming from e1cd7a6 needs no step.
 
-## What's proved, checked and tested
-No error bound is proved. They're all under "Only tested" below.
+## More about the proofs and tests
+This adds to [What's proved, and what's only tested](#whats-proved-and-whats-only-tested).
 
-**Proved,** assuming the claims of Stet's `std` and `big`:
-- Every 64-bit integer, signed or unsigned, converts in and back out unchanged. That it has the right value in between, for arithmetic and printing, is only tested.
-- No operation panics or runs forever. The exception is a count of digits: `to_fixed` panics below 0, `to_scientific` panics below 1, and a huge count can run out of memory.
-- `sin`, `cos`, `sin_cos`, `tan` and `wrap_angle` report an angle exactly when its size is over 1e15.
-- The text of that report is at most 120 characters long. What it says is only tested.
+**These are proved too:**
+- The report of an angle that's too large is at most 120 characters long. What it says is only tested.
 - `wrap_angle` leaves an angle from `-pi` to `pi` just as it is, including the sign of a zero, and gives NaN for NaN.
-- `parse` accepts exactly the texts that `Str.to_float` does. The value that it reads is only tested.
-- `add`, `sub`, `mul`, `div` and their `_float` forms never turn an infinity or NaN into a finite number, except by dividing by an infinity. Dividing by zero never gives a finite number, and the square root of a negative number is NaN.
-- A total, a sum, a mean or a dot product adds up its terms exactly, and follows the rules above if a term is infinite or NaN, or if all are -0. A total reads NaN past 10^18 terms. Two steps are only tested: converting a float term to a double-double, and turning the exact sum into the answer. That includes the answer's sign, its rounding and a mean's division.
-- A total, a sum, a mean or a dot product gives the very same answer for the same terms, whatever their order and however they're shared among totals. For a norm that's only tested.
+- `parse` accepts exactly the texts that `Str.to_float` does.
+- A converted integer needs no check of its correction, since it keeps the same rule worded in integers. A test compares the two wordings.
+- A total, a sum, a mean or a dot product adds up its terms exactly, and follows the rules under "Long sums" if a term is infinite or NaN, or if all are -0. A total reads NaN past 10^18 terms. Two steps are only tested: converting a float term to a double-double, and turning the exact sum into the answer. That includes the answer's sign, its rounding and a mean's division.
 - `dot` fails exactly when the lengths differ, and gives both.
 - A total that this version saves as JSON or bytes loads as the very same total. That one from an earlier version loads is only tested.
 - The elementary functions cut their argument down to a small remainder, and then use a short series. The remainder is never larger than this table shows. It's only tested that it's the right remainder, that the series is given it, and that the series is accurate up to that size.
@@ -222,20 +241,15 @@ No error bound is proved. They're all under "Only tested" below.
 | Sine and cosine | 0.003907 | It leaves out an angle that matches a multiple of π/2 to about 30 digits, whose remainder is found with exact fractions. |
 | Logarithm and arctangent | 1.53e-5, for the remainder's square | It takes the argument to be correctly scaled by a power of two, which is only tested. |
 
-**Checked on every call.** An answer that broke one of these rules would become NaN, with no panic. It's proved that none gets past its check, but only tested that the checks never fail.
-- The correction never exceeds half a unit in the leading float's last place. A converted integer needs no check. It's proved to keep the same rule worded in integers, and a test compares the two wordings.
-- A wrapped angle is from `-pi` to `pi`, so wrapping it again changes nothing.
-
-**Only tested:**
-- The error bounds. The tests compare each operation with a plain version on big integers, at every table entry, at the ends of the range, and on random numbers with awkward bits. They also search for the worst cases of arithmetic, roots and the elementary functions, which random numbers miss.
+**These are only tested:**
+- Each operation keeps its error bound. The tests compare each operation with a plain version on big integers, at every table entry, at the ends of the range, and on random numbers with awkward bits. They also search for the worst cases of arithmetic, roots and the elementary functions, which random numbers miss.
   - The bounds for arithmetic and `sqrt` also follow from error analyses on paper (see src/pair.stet).
   - Those for `cbrt` and the elementary functions are measured. The worst error seen is 62% of its bound, and a test fails if its search gets past two thirds. `cbrt` also relies on the accuracy of `F64.cbrt`.
 - A wrapped angle points the same way as the one given, to within its bound, and is at the right end of the range. The negative of an angle gives the negative of its answer. The tests include the numbers nearest to multiples of π, small and large. A search for the worst error has seen 15% of the bound.
 - Comparing, `from_sum`, `ldexp`, rounding to a whole number, and `to_int` or `to_u64` of a number that didn't come from an integer are exact.
-- A sum, a mean, a dot product or a total gives what `parse` reads from the exact answer, including overflow, underflow, ties and terms that cancel to 0. The tests write out that answer's digits and read them. A norm's bound and its special cases are only tested too, and so is which saved totals are refused.
+- A sum, a mean, a dot product or a total gives what `parse` reads from the exact answer, including overflow, underflow, ties and terms that cancel to 0. The tests write out that answer's digits and read them. It's also only tested that a norm keeps its bound, follows its special cases and doesn't depend on the order, and that the right saved totals are refused.
 - A project of its own can build and release each example here, and a program that uses every operation, and can take a newer version by the steps in UPGRADING.md. `stet test --scripts` tries those, with five earlier versions from git's history. slow/every_upgrade.sh tries each earlier version with each way of saving, including the steps that take minutes, and slow/each_operation_alone.sh tries each operation by itself.
-- Printed digits are correctly rounded, and a number that's printed or saved reads back as the same number, including the sign of a zero.
 - A `SavedNumber` writes the same JSON, bytes and CSV as a `DoubleDouble`, and each reads what the other wrote. In CSV the two take the same cells, and give the same numbers. That's tried on drawn cells, with each decimal mark and each setting that changes a cell.
-- Each reader takes or refuses NaN and the infinities as the table above says. JSON, CSV and options are compared with a float's in every mix of capitals, and test/server.sh tries a server.
+- Each reader takes or refuses NaN and the infinities as the table of readers says. JSON, CSV and options are compared with a float's in every mix of capitals, and test/server.sh tries a server.
 - The report of an angle gives its leading float, and never names an accepted angle as the refused one.
-- An overflow gives an infinity, though an answer within its error bound of the largest number may go either way. Apart from what's proved above, zeros, infinities and NaN come out of each calculation as they do for an F64.
+- An overflow gives an infinity, though an answer within its error bound of the largest number may go either way. Apart from what's proved, zeros, infinities and NaN come out of each calculation as they do for an F64.
